@@ -1,0 +1,140 @@
+// One wave, as a row of strips that are each a meter wide. Every strip rolls towards the beach by
+// itself and feels only the water beneath it, so the seabed alone bends the crest and breaks it.
+import ./curves { between_samples, mix }
+import ./reef { Reef }
+import ./timing { tick_seconds }
+
+pub const strip_count = 301
+
+// A wave breaks once its height reaches this share of the depth, as real ones do.
+const breaking_ratio = 0.78
+
+// How many seconds the lip is in the air, before it lands as white water.
+pub const lip_fall_time = 0.8
+
+// How far the face reaches in front of the crest, in meters.
+pub const face_length = 8.0
+
+// Waves appear this far out, beyond what the surfer can make out.
+pub const start_y = -60.0
+
+// The share of its height that white water loses in a second.
+const foam_decay = 0.16
+
+// The crest at one place along a wave.
+pub data Crest {
+  y: F64,
+  // The water beneath the crest, with the tide.
+  depth: F64,
+  height: F64,
+  // The seconds since it broke.
+  broken_for: F64? = none,
+}
+
+pub type Wave {
+  // Its height in the open sea.
+  pub readonly swell: F64,
+  // The strip at index i is at x = i.
+  pub readonly strips: List<Crest>,
+} where strips.size == strip_count
+
+pub fn speed_in(depth: F64) -> F64 { 2.7 * max(depth, 0.3).sqrt() }
+
+// As a wave slows it bunches up, and grows with the fourth root of the loss in depth (Green's law).
+fn height_in(swell: F64, depth: F64) -> F64 {
+  swell * (reef.open_sea_depth / max(depth, 0.1)).sqrt().sqrt()
+}
+
+// The depth at which `height_in` reaches the breaking ratio, to tell the player.
+pub fn Wave.breaking_depth(self) -> F64 {
+  (@swell * reef.open_sea_depth.pow(0.25) / breaking_ratio).pow(0.8)
+}
+
+pub fn Crest.is_broken(self) -> Bool { @broken_for is not none }
+
+pub fn Crest.is_white_water(self) -> Bool { @broken_for is some(age) and age >= lip_fall_time }
+
+// How near it is to breaking: about 0.3 in the open sea, and 1 once it breaks.
+pub fn Crest.steepness(self) -> F64 {
+  if @is_broken() { 1.0 } else { @height / (breaking_ratio * @depth) }
+}
+
+// The crest at `x`, one tick later.
+fn Crest.rolled(self, x: F64, swell: F64, seabed: Reef, tide: F64) -> Crest {
+  claim identical(result.depth, seabed.depth(x, result.y) + tide)
+  claim result.is_broken() == (@is_broken() or result.height >= 0.78 * result.depth)
+
+  y = @y + speed_in(@depth) * tick_seconds
+  depth = seabed.depth(x, y) + tide
+  if @broken_for is some(age) {
+    height = min(@height * (1.0 - foam_decay * tick_seconds), max(depth, 0.0))
+    return Crest { y, depth, height, broken_for: age + tick_seconds }
+  }
+
+  height = height_in(swell, depth)
+  Crest { y, depth, height, broken_for: if height >= breaking_ratio * depth { 0.0 } else { none } }
+}
+
+pub fn Wave.new(swell: F64) -> Wave {
+  crest = Crest { y: start_y, depth: reef.open_sea_depth, height: swell }
+  Wave { swell, strips: List.filled(strip_count, crest) }
+}
+
+pub fn Wave.advance(edit self, seabed: Reef, tide: F64) {
+  // A strip breaks just when it's too tall for the seabed and the tide at the place it has reached.
+  claim every i in 0..strip_count {
+    @strips[i].is_broken()
+      == ((old @strips)[i].is_broken()
+        or @strips[i].height >= 0.78 * (seabed.depth(F64(i), @strips[i].y) + tide))
+  }
+
+  @strips = List.filled_by(strip_count, i => @strips[i].rolled(F64(i), @swell, seabed, tide))
+}
+
+// Whether all of it has run up the beach.
+pub fn Wave.is_spent(self) -> Bool { @strips.all(crest => crest.y > reef.shore + 6.0) }
+
+pub fn strip_at(x: F64) -> Size { x.round().to_int_clamped(0, strip_count - 1) }
+
+// The crest's shape is blended from two strips, and whether it's broken comes from the nearer.
+pub fn Wave.crest_at(self, x: F64) -> Crest {
+  (before, share) = between_samples(x, 1.0, strip_count)
+  (left, right) = (@strips[before], @strips[before + 1])
+  Crest {
+    y: mix(left.y, right.y, share),
+    depth: mix(left.depth, right.depth, share),
+    height: mix(left.height, right.height, share),
+    broken_for: @strips[strip_at(x)].broken_for,
+  }
+}
+
+// A breaking edge is where a broken strip meets an unbroken one. Returns how many whole strips lie
+// between this one and the nearest edge, or none if the wave has no edge.
+pub fn Wave.gap_to_edge(self, strip: Size) -> Size? {
+  require strip < strip_count
+
+  claim (result is none) == every i in 0..strip_count { not @is_across_edge(strip, i) }
+  claim if result is some(gap) {
+    @is_across_edge(strip, strip - gap - 1) or @is_across_edge(strip, strip + gap + 1)
+  }
+
+  claim if result is some(gap) {
+    every i in strip - gap..=strip + gap { not @is_across_edge(strip, i) }
+  }
+
+  for gap in 0..strip_count {
+    invariant every i in strip - gap..=strip + gap { not @is_across_edge(strip, i) }
+
+    if @is_across_edge(strip, strip - gap - 1) or @is_across_edge(strip, strip + gap + 1) {
+      return gap
+    }
+  }
+
+  none
+}
+
+fn Wave.is_across_edge(self, strip: Size, other: Int) -> Bool {
+  require strip < strip_count
+
+  @strips.get(other) is some(crest) and crest.is_broken() != @strips[strip].is_broken()
+}
