@@ -1,0 +1,68 @@
+fn sea_after(seed: Int, seconds: Int) -> Sea {
+  var sea = Sea.new(seed)
+  for _ in 0..seconds * ticks_per_second { sea.advance() }
+  sea
+}
+
+// Where a wave breaks all along the reef, if it comes `ticks` into the session.
+fn line_of(swell: F64, seed: Int, ticks: Int) -> List<F64?> {
+  var sea = Sea { ..Sea.new(seed), ticks, rest_of_set: [swell] }
+  for _ in 0..30 * ticks_per_second {
+    sea.advance()
+    sea.next_wave_tick = Int.max_value()
+  }
+
+  sea.break_line
+}
+
+test "waves come in sets of three or four, with a lull after each" {
+  var sea = Sea.new(each(0..3)), gaps = "", last_tick = 0
+  sea.send_wave()
+  for _ in 0..12 {
+    sea.ticks = sea.next_wave_tick
+    gaps.add(if sea.ticks - last_tick > ticks_between_waves { "|" } else { "w" })
+    last_tick = sea.ticks
+    sea.send_wave()
+  }
+
+  expect gaps.cut_last('|').0.split('|').all(set => set is "ww" | "www")
+}
+
+test "every set has a small wave and a big one" (seed: Int) {
+  var rng = random.new(seed)
+  swells = generate_set(edit rng)
+  expect swells.any(swell => swell < 1.45) and swells.any(swell => swell > 1.75)
+  expect swells.all(swell => smallest_swell <= swell <= largest_swell)
+}
+
+test "the tide goes the way that it says, and is part of the depth" {
+  now = Sea.new(each(0..6))
+  later = Sea { ..now, ticks: 1 }
+  expect (later.tide() > now.tide()) == now.is_tide_rising()
+  expect now.depth(150.0, 0.0) == reef.open_sea_depth + now.tide()
+}
+
+test "the same wave breaks on the same line when the tide comes round again" {
+  period = 480 * ticks_per_second
+  (first, again) = (line_of(1.6, 3, 0), line_of(1.6, 3, period))
+  expect first.count(y => y is not none) > 50
+  for strip, y in first { expect (y else 0.0).is_near(again[strip] else 0.0, 1e-6) }
+}
+
+test "the line is further in at high tide than at low tide" {
+  period = 480 * ticks_per_second
+  rising = Sea.new(3)
+  high_tick = ((tau * 1.25 - rising.tide_phase) / tau * F64(period)).to_int_clamped()
+  (high, low) = (line_of(1.6, 3, high_tick), line_of(1.6, 3, high_tick + period / 2))
+  expect high[150] is some(inner) and low[150] is some(outer) and inner > outer + 10.0
+}
+
+test "waves keep their order, and are forgotten once they're up the beach" {
+  sea = sea_after(1, 130)
+  expect not sea.waves.has(0) and 3 < sea.waves.size < 12
+  crests = sea.waves.map((_, each) => each.crest_at(150.0).y)
+  for i in 1..crests.size { expect crests[i] < crests[i - 1] }
+
+  next = sea.next_wave_at(150.0, 80.0) else panic("there's always a wave on its way")
+  expect sea.wave(next).crest_at(150.0).y <= 80.0 < sea.wave(next - 1).crest_at(150.0).y
+}
