@@ -1,0 +1,51 @@
+// A crest just behind the paddler, nearly ready to break.
+const steep_crest = Crest { y: 97.0, depth: 3.0, height: 2.1 }
+
+fn after_paddling(arrow: Arrow, ticks: Int) -> Paddler {
+  var paddler = Paddler { x: 150.0, y: 100.0 }
+  for _ in 0..ticks {
+    paddler.stroke(arrow)
+    paddler.advance(none)
+  }
+
+  paddler
+}
+
+fn catches_after(arrow: Arrow, ticks: Int, crest: Crest) -> Bool {
+  Paddler { ..after_paddling(arrow, ticks), y: 100.0 }.catches(crest)
+}
+
+test "a wave is caught only after paddling up to speed, towards the beach" {
+  expect catches_after(:down, 40, steep_crest)
+  expect not catches_after(:down, each(0, 15), steep_crest)
+  expect not catches_after(each(:up, :left, :right), 40, steep_crest)
+}
+
+test "a wave can't be caught if it's flat, broken, far off or gone by" {
+  expect not catches_after(:down, 40, Crest { ..steep_crest, height: 1.2 })
+  expect not catches_after(:down, 40, Crest { ..steep_crest, broken_for: 0.0 })
+  expect not catches_after(:down, 40, Crest { ..steep_crest, y: each(90.0, 101.0) })
+}
+
+test "one stroke moves the board a little, and then it comes to rest" {
+  var paddler = Paddler { x: 150.0, y: 100.0 }
+  paddler.stroke(:left)
+  for _ in 0..200 { paddler.advance(none) }
+  expect 147.0 < paddler.x < 148.5 and paddler.y == 100.0 and paddler.x_speed.abs() < 0.01
+}
+
+test "the surfer can't paddle off the reef" {
+  paddler = after_paddling(each(Arrow.all), 3000)
+  expect 0.0 < paddler.x < reef.width and 0.0 < paddler.y < reef.shore
+}
+
+test "white water washes the surfer in, and then lets go" {
+  var paddler = Paddler { x: 150.0, y: 100.0 }
+  var foam = Crest { y: 90.0, depth: 1.5, height: 1.0, broken_for: 2.0 }
+  for _ in 0..250 {
+    foam.y += wave.speed_in(foam.depth) * tick_seconds
+    paddler.advance(foam)
+  }
+
+  expect 103.0 < paddler.y < 110.0 and foam.y > paddler.y
+}
