@@ -93,13 +93,13 @@ fn Plan.generate(edit rng: Rng) -> Plan {
 fn generate_arm(edit rng: Rng) -> List<Section> {
   var sections: List<Section> = [
     Section { length: 5.0, sweep: 0.6 },
-    Section { length: 17.0, sweep: 1.3 },
+    Section { length: 22.0, sweep: 1.25 },
   ]
   var remaining = arm_length - sections.sum(section => section.length)
   var is_fast = rng.chance(0.5)
   while remaining > 0.0 {
     length = min(mix(15.0, 27.0, rng.float()), remaining)
-    sweep = if is_fast { mix(0.65, 0.9, rng.float()) } else { mix(1.3, 1.8, rng.float()) }
+    sweep = if is_fast { mix(0.4, 0.65, rng.float()) } else { mix(1.35, 1.8, rng.float()) }
     sections.push(Section { length, sweep })
     remaining -= length
     is_fast = not is_fast
