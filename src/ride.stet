@@ -1,0 +1,155 @@
+// The surfer on their feet. They travel with the crest, so all that they steer is their place along
+// the wave and their height on its face.
+import ./curves { ramp }
+import ./paddler { Arrow }
+import ./reef
+import ./scoring { Turn }
+import ./timing { tick_seconds }
+import ./wave { Crest, Wave }
+
+// Paces are in meters a second.
+const takeoff_pace = 3.0
+const stalling_pace = 1.8
+const pace_to_score = 3.5
+
+// Heights on the face go from 0, in the trough, to 1, at the lip.
+const takeoff_lift = 0.9
+const low_on_face = 0.35
+const high_on_face = 0.6
+const at_the_lip = 0.85
+
+// So that wiggling earns nothing, a turn must come after this much of the face, or for a cutback,
+// after this many meters along it.
+const lift_between_turns = 0.3
+const run_between_cutbacks = 4.0
+
+// The share of its pace that the board keeps through a cutback.
+const pace_after_cutback = 0.92
+
+// How many seconds of white water the surfer can stand.
+const foam_endurance = 1.0
+
+pub table Ending | is_completed: Bool {
+  kicked_out     | true
+  left_behind    | true
+  wiped_out      | false
+}
+
+// `gap` is the whole meters from the breaking edge.
+pub data ScoredTurn { turn: Turn, gap: Size }
+
+pub fn ScoredTurn.points(self) -> Size { @turn.points(@gap) }
+
+pub type Ride {
+  pub readonly x: F64,
+  pub readonly lift: F64 = takeoff_lift,
+  pub readonly pace: F64 = takeoff_pace,
+  // Where the player has pointed the board.
+  pub readonly is_going_right: Bool,
+  pub readonly is_climbing: Bool = false,
+  // Where the board has got to, as it comes round. Both go from -1, for left or down, to 1.
+  pub readonly swing: F64 = 0.0,
+  pub readonly pitch: F64 = -1.0,
+  // From 1 down to 0, which is a wipeout.
+  pub readonly balance: F64 = 1.0,
+  pub readonly turns: List<ScoredTurn> = [],
+  lift_at_last_turn: F64 = takeoff_lift,
+  x_at_last_cutback: F64,
+}
+
+pub fn Ride.new(x: F64, is_going_right: Bool) -> Ride {
+  Ride { x, is_going_right, x_at_last_cutback: x }
+}
+
+pub fn Ride.score(self) -> Size { @turns.sum(scored => scored.points()) }
+
+pub fn Ride.direction(self) -> F64 {
+  if @is_going_right { 1.0 } else { -1.0 }
+}
+
+// How hard a face pushes, from 0 on a flat shoulder to 1 beside the break.
+pub fn power_of(crest: Crest) -> F64 { ramp(0.5, 0.9, crest.steepness()) }
+
+pub fn Ride.can_kick_out(self, on: Wave) -> Bool { not on.crest_at(@x).is_white_water() }
+
+// Points the board. If that makes a turn, it's scored by the gap to the edge at this instant.
+pub fn Ride.steer(edit self, arrow: Arrow, on: Wave) {
+  claim @turns == old @turns
+    or (@turns.last() is some(added)
+      and @turns == old @turns + [added]
+      and on.gap_to_edge(wave.strip_at(old @x)) == some(added.gap))
+
+  crest = on.crest_at(@x)
+  has_control = @pace >= pace_to_score and not crest.is_white_water()
+  gap = on.gap_to_edge(wave.strip_at(@x))
+  made = match arrow {
+    :up => @start_climb()
+    :down => @start_drop(crest)
+    :left | :right => @head(arrow == :right)
+  }
+
+  if has_control and made is some(turn) and gap is some(meters) {
+    @turns.push(ScoredTurn { turn, gap: meters })
+  }
+}
+
+fn Ride.start_climb(edit self) -> Turn? {
+  if @is_climbing { return none }
+  dropped = @lift_at_last_turn - @lift
+  (@is_climbing, @lift_at_last_turn) = (true, @lift)
+  if dropped >= lift_between_turns and @lift <= low_on_face { :bottom_turn } else { none }
+}
+
+fn Ride.start_drop(edit self, crest: Crest) -> Turn? {
+  if not @is_climbing { return none }
+  climbed = @lift - @lift_at_last_turn
+  (@is_climbing, @lift_at_last_turn) = (false, @lift)
+  if climbed < lift_between_turns or @lift < high_on_face { return none }
+  if @lift >= at_the_lip and power_of(crest) > 0.9 { :off_the_lip } else { :top_turn }
+}
+
+fn Ride.head(edit self, is_right: Bool) -> Turn? {
+  if is_right == @is_going_right { return none }
+  run = (@x - @x_at_last_cutback) * @direction()
+  (@is_going_right, @x_at_last_cutback) = (is_right, @x)
+  @pace *= pace_after_cutback
+  if run >= run_between_cutbacks { :cutback } else { none }
+}
+
+// Moves on by a tick, and says if that ends the ride.
+pub fn Ride.advance(edit self, on: Wave) -> Ending? {
+  claim @turns == old @turns
+
+  crest = on.crest_at(@x)
+  @swing = approach(@swing, @direction(), 4.5)
+  @pitch = approach(@pitch, if @is_climbing { 1.0 } else { -1.0 }, 12.0)
+  lift = (@lift + @pitch * (0.42 + 0.05 * @pace) * tick_seconds).clamp(0.0, 1.0)
+  @pace = pace_after(@pace, @lift, lift, crest)
+  @lift = lift
+  @x += @swing * @pace * tick_seconds
+
+  // There's room to tuck in under a falling lip, but not up beside it.
+  is_hit = crest.is_white_water() or (crest.is_broken() and @lift > at_the_lip)
+  @balance = approach(@balance, if is_hit { 0.0 } else { 1.0 }, 1.0 / foam_endurance)
+  if @balance <= 0.0 { return :wiped_out }
+  if not is_hit and (@pace < stalling_pace or not 0.0 < @x < reef.width) { return :left_behind }
+  none
+}
+
+// All pace comes from height. A drop pays in full, and a climb is cheaper where the face is steep,
+// since the water there is rising. So pumping up and down gains pace, but only near the break.
+fn pace_after(pace: F64, from_lift: F64, to_lift: F64, crest: Crest) -> F64 {
+  power = power_of(crest)
+  full_drop = 16.0 + 17.0 * crest.height
+  traded = (from_lift - to_lift) * if to_lift > from_lift { 1.0 - 0.62 * power } else { 1.0 }
+
+  // The board bogs down in the trough, along the very top, on the shoulder and in white water.
+  is_off_face = to_lift == from_lift and (to_lift == 0.0 or to_lift == 1.0)
+  drag = 0.13 + 0.1 * (1.0 - power) + if is_off_face or crest.is_white_water() { 0.35 } else { 0.0 }
+  max(pace * pace * (1.0 - drag * tick_seconds) + traded * full_drop, 0.0).sqrt()
+}
+
+// One tick of moving towards `target`, at `rate` a second.
+fn approach(value: F64, target: F64, rate: F64) -> F64 {
+  value + (target - value).clamp(-rate * tick_seconds, rate * tick_seconds)
+}

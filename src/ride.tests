@@ -1,0 +1,113 @@
+// A wave that has broken from x = 0 to 100, and stands steep on the rest. It's never advanced, so
+// the edge stays put. Its white water is `age` ticks old.
+fn wave_with_edge(shoulder_depth: F64 = 2.8, age: Int = 30) -> Wave {
+  seabed = reef.shaped_reef((x, _) => if x <= 100.0 { 2.5 } else { shoulder_depth })
+  var on = wave.broken_at(100.0, 1.6, seabed)
+  for _ in 0..age { on.advance(seabed, 0.0) }
+  on
+}
+
+fn riding_at(x: F64, lift: F64, is_climbing: Bool) -> Ride {
+  Ride {
+    ..Ride.new(x, true),
+    lift,
+    pace: 7.0,
+    is_climbing,
+    swing: 1.0,
+    pitch: if is_climbing { 1.0 } else { -1.0 },
+    lift_at_last_turn: if is_climbing { 0.0 } else { 1.0 },
+    x_at_last_cutback: x - 10.0,
+  }
+}
+
+fn turns_after(take ride: Ride, arrows: [Arrow]) -> List<ScoredTurn> {
+  on = wave_with_edge()
+  for arrow in arrows { ride.steer(arrow, on) }
+  ride.turns
+}
+
+fn Ride.pump(edit self, on: Wave) {
+  if @lift < 0.2 { @steer(:up, on) }
+  if @lift > 0.8 { @steer(:down, on) }
+}
+
+// Rides for ten seconds, or to the end.
+fn run(edit ride: Ride, on: Wave, pumps: Bool) -> Ending? {
+  for _ in 0..250 {
+    if pumps { ride.pump(on) }
+    if ride.advance(on) is some(ending) { return ending }
+  }
+
+  none
+}
+
+test "dropping gains pace and climbing costs it, on any face and at any pace" {
+  crest = Crest { y: 0.0, depth: each(2.6, 3.5, 6.5), height: each(1.1, 2.0) }
+  var pace = 2.0
+  while pace < 11.0 {
+    step = (0.42 + 0.05 * pace) * tick_seconds
+    expect pace_after(pace, 0.5, 0.5 - step, crest) > pace
+    expect pace_after(pace, 0.5, 0.5 + step, crest) < pace
+    pace += 0.5
+  }
+}
+
+test "pumping builds pace on a steep face, and can't keep it on a flat one" {
+  var steep = Ride.new(110.0, true), flat = Ride.new(110.0, true)
+  expect run(edit steep, wave_with_edge(), pumps: true) is none and steep.pace > 6.0
+  expect run(edit flat, wave_with_edge(6.0), pumps: true) == some(:left_behind)
+}
+
+test "a surfer who only stands there is left behind" {
+  var ride = Ride.new(110.0, true)
+  expect run(edit ride, wave_with_edge(), pumps: false) == some(:left_behind)
+  expect ride.score() == 0
+}
+
+test "a turn is named by where it is on the face, and scored by its gap to the edge" {
+  expect turns_after(riding_at(106.0, 0.2, false), [:up])
+    == [ScoredTurn { turn: :bottom_turn, gap: 5 }]
+  expect turns_after(riding_at(111.0, 0.7, true), [:down])
+    == [ScoredTurn { turn: :top_turn, gap: 10 }]
+  expect turns_after(riding_at(101.0, 0.9, true), [:down])
+    == [ScoredTurn { turn: :off_the_lip, gap: 0 }]
+  expect turns_after(riding_at(140.0, 0.5, true), [:left])
+    == [ScoredTurn { turn: :cutback, gap: 39 }]
+}
+
+test "a ride's score adds up its turns" {
+  var ride = riding_at(106.0, 0.2, false)
+  ride.steer(:up, wave_with_edge())
+  ride.steer(:left, wave_with_edge())
+  expect ride.score() == 24 + 80
+}
+
+test "holding a key or wiggling the board earns one turn at most" {
+  expect turns_after(riding_at(106.0, 0.2, false), [:up, :up, :down, :up, :down, :up]).size == 1
+  expect turns_after(riding_at(106.0, 0.5, true), [:left, :left, :right, :left, :right]).size == 1
+  expect turns_after(riding_at(106.0, 0.5, true), [:down, :up]).is_empty()
+}
+
+test "nothing scores in white water, or without pace" {
+  expect turns_after(riding_at(98.0, 0.2, false), [:up, :left]).is_empty()
+  expect turns_after(Ride { ..riding_at(106.0, 0.2, false), pace: 3.0 }, [:up, :left]).is_empty()
+}
+
+test "a second of white water is a wipeout, and a moment of it isn't" {
+  var deep = riding_at(80.0, 0.5, false), shallow = riding_at(98.0, 0.5, false)
+  expect not deep.can_kick_out(wave_with_edge())
+  expect run(edit deep, wave_with_edge(), pumps: true) == some(:wiped_out)
+  expect run(edit shallow, wave_with_edge(), pumps: true) is none and shallow.balance == 1.0
+}
+
+test "under a falling lip, it's safe to be low but not high" {
+  on = wave_with_edge(age: 0)
+  var low = riding_at(90.0, 0.3, false), high = riding_at(90.0, 0.95, true)
+  expect low.advance(on) is none and low.balance == 1.0 and low.can_kick_out(on)
+  expect high.advance(on) is none and high.balance < 1.0
+}
+
+test "riding off the end of the reef completes the ride" {
+  var ride = riding_at(295.0, 0.5, false)
+  expect run(edit ride, wave_with_edge(), pumps: true) == some(:left_behind) and ride.x < 301.0
+}
