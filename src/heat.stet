@@ -1,0 +1,135 @@
+// One session: the sea, the surfer, the clock and the scorecard.
+import ./curves { mix, smooth_ramp }
+import ./paddler { Arrow, Paddler }
+import ./ride { Ending, Ride }
+import ./scoring { Scorecard }
+import ./sea { Sea }
+import ./timing { tick_seconds, ticks_per_second }
+import ./wave { Wave }
+
+pub const heat_ticks = 240 * ticks_per_second
+
+// The sea gets a head start, so that the first set is already in sight.
+const head_start_ticks = 9 * ticks_per_second
+
+// The lineup is where the surfer starts, in meters from the peak.
+const lineup_offset = (5.0, -18.0)
+
+// After a ride, the surfer is towed back to the lineup. A fall costs more of the heat.
+const tow_seconds = 5.0
+const tow_seconds_after_wipeout = 9.0
+const tow_travel_seconds = 3.0
+
+pub data Tow { from: (F64, F64), ending: Ending, ride_score: Size, seconds_left: F64 }
+
+pub type Surfer = paddling(Paddler) | riding(wave_number: Int, Ride) | towed(Tow)
+
+pub type Heat {
+  pub readonly sea: Sea,
+  pub readonly surfer: Surfer,
+  pub readonly card: Scorecard,
+  pub readonly ticks_left: Size,
+}
+
+// The rides on the card after the surfer goes from `before` to `after`. A ride is added when it
+// ends in anything but a wipeout, with the score that it had, and nothing else is.
+spec fn is_card_right(before: Heat, after: Heat) -> Bool {
+  if before.surfer is :riding(_, ride) and after.surfer is not :riding(_, _) {
+    after.surfer is :towed(tow)
+      and after.card.rides
+        == if tow.ending is :wiped_out {
+          before.card.rides
+        } else {
+          before.card.rides + [ride.score()]
+        }
+  } else {
+    after.card.rides == before.card.rides
+  }
+}
+
+pub fn Heat.new(seed: Int) -> Heat {
+  claim result.card.rides.is_empty()
+
+  var sea = Sea.new(seed)
+  for _ in 0..head_start_ticks { sea.advance() }
+  surfer = Surfer.paddling(in_lineup(sea))
+  Heat { sea, surfer, card: Scorecard.new(), ticks_left: heat_ticks }
+}
+
+fn in_lineup(sea: Sea) -> Paddler {
+  (x, y) = sea.seabed.peak
+  Paddler { x: x + lineup_offset.0, y: y + lineup_offset.1 }
+}
+
+// A ride that's under way at the horn may be finished.
+pub fn Heat.is_over(self) -> Bool { @ticks_left == 0 and @surfer is not :riding(_, _) }
+
+pub fn Heat.position(self) -> (F64, F64) {
+  match @surfer {
+    :paddling(paddler) => (paddler.x, paddler.y)
+    :riding(number, ride) => position_on(@sea.wave(number), ride)
+    :towed(tow) => {
+      home = in_lineup(@sea)
+      share = smooth_ramp(tow_travel_seconds, 0.0, tow.seconds_left)
+      (mix(tow.from.0, home.x, share), mix(tow.from.1, home.y, share))
+    }
+  }
+}
+
+fn position_on(on: Wave, ride: Ride) -> (F64, F64) {
+  (ride.x, on.crest_at(ride.x).y + (1.0 - ride.lift) * wave.face_length)
+}
+
+pub fn Heat.press(edit self, arrow: Arrow) {
+  claim is_card_right(old self, self)
+
+  match edit @surfer {
+    :paddling(paddler) => paddler.stroke(arrow)
+    :riding(number, ride) => ride.steer(arrow, @sea.wave(number))
+    :towed(_) => {}
+  }
+}
+
+pub fn Heat.kick_out(edit self) {
+  claim is_card_right(old self, self)
+
+  if @surfer is :riding(number, ride) and ride.can_kick_out(@sea.wave(number)) {
+    @end_ride(:kicked_out, ride.score())
+  }
+}
+
+pub fn Heat.advance(edit self) {
+  claim is_card_right(old self, self)
+  claim if (old self).is_over() { identical(self, old self) }
+
+  if @is_over() { return }
+  @ticks_left = max(@ticks_left - 1, 0)
+  @sea.advance()
+  match edit @surfer {
+    :paddling(paddler) => if paddle(edit paddler, @sea) is some(number) {
+      @surfer =
+        :riding(number, Ride.new(paddler.x, is_going_right: paddler.x >= @sea.seabed.peak.0))
+    }
+    :riding(number, ride) => if ride.advance(@sea.wave(number)) is some(ending) {
+      @end_ride(ending, ride.score())
+    }
+    :towed(tow) => {
+      tow.seconds_left -= tick_seconds
+      if tow.seconds_left <= 0.0 { @surfer = :paddling(in_lineup(@sea)) }
+    }
+  }
+}
+
+// Moves the paddler on by a tick. Returns the number of the wave that they catch, if they do.
+fn paddle(edit paddler: Paddler, sea: Sea) -> Int? {
+  next = sea.next_wave_at(paddler.x, paddler.y)
+  paddler.advance(next.map(number => sea.wave(number).crest_at(paddler.x)))
+  number = try next
+  if paddler.catches(sea.wave(number).crest_at(paddler.x)) { number } else { none }
+}
+
+fn Heat.end_ride(edit self, ending: Ending, ride_score: Size) {
+  if ending.is_completed { @card.add(ride_score) }
+  seconds_left = if ending.is_completed { tow_seconds } else { tow_seconds_after_wipeout }
+  @surfer = :towed(Tow { from: @position(), ending, ride_score, seconds_left })
+}

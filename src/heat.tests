@@ -1,0 +1,117 @@
+// Paddles for every wave that comes near, and back to the lineup after each, until one is caught.
+pub fn heat_with_ride(seed: Int = 1) -> Heat {
+  var heat = Heat.new(seed)
+  while heat.surfer is :paddling(paddler) {
+    number = heat.sea.next_wave_at(paddler.x, paddler.y) else panic("no wave is coming")
+    if paddler.y - heat.sea.wave(number).crest_at(paddler.x).y < 12.0 {
+      heat.press(:down)
+    } else if paddler.y > in_lineup(heat.sea).y {
+      heat.press(:up)
+    }
+
+    if heat.is_over() { panic("no wave was caught") }
+    heat.advance()
+  }
+
+  heat
+}
+
+pub fn current_ride(heat: Heat) -> Ride? {
+  if heat.surfer is :riding(_, ride) { ride } else { none }
+}
+
+pub fn pump_for(edit heat: Heat, ticks: Int) {
+  for _ in 0..ticks {
+    if current_ride(heat) is some(ride) {
+      if ride.lift < 0.2 { heat.press(:up) }
+      if ride.lift > 0.8 { heat.press(:down) }
+    }
+
+    heat.advance()
+  }
+}
+
+pub fn with_ticks_left(take heat: Heat, ticks_left: Size) -> Heat { Heat { ..heat, ticks_left } }
+
+fn ticks_until_paddling(edit heat: Heat) -> Int {
+  var ticks = 0
+  while heat.surfer is not :paddling(_) {
+    heat.advance()
+    ticks += 1
+  }
+
+  ticks
+}
+
+test "a surfer who never paddles catches nothing, and the heat ends after four minutes" {
+  var heat = Heat.new(1), ticks = 0
+  while not heat.is_over() {
+    heat.advance()
+    ticks += 1
+    expect heat.surfer is :paddling(_)
+  }
+
+  expect ticks == 240 * 25 and heat.card.total() == 0
+}
+
+test "a ride heads away from the peak" {
+  heat = heat_with_ride()
+  expect current_ride(heat) is some(ride)
+    and ride.is_going_right
+    and ride.x > heat.sea.seabed.peak.0
+}
+
+test "a ride counts once it's completed, and only once" {
+  var heat = heat_with_ride()
+  pump_for(edit heat, 200)
+  score = current_ride(heat)?.score() else panic("the ride ended early")
+  expect score > 0 and heat.card.total() == 0
+
+  heat.kick_out()
+  heat.kick_out()
+  expect heat.card.rides == [score] and heat.card.total() == score
+  expect 124 <= ticks_until_paddling(edit heat) <= 126
+  expect heat.position() == Heat.new(1).position() and heat.card.rides == [score]
+}
+
+test "a wipeout loses the ride's points, and it's too late to kick out in white water" {
+  var heat = heat_with_ride()
+  pump_for(edit heat, 150)
+  heat.press(:left)
+  while current_ride(heat) is some(ride) {
+    if ride.balance < 0.3 { heat.kick_out() }
+    pump_for(edit heat, 1)
+  }
+
+  expect heat.surfer is :towed(tow) and tow.ending is :wiped_out and tow.ride_score > 0
+  expect heat.card.rides.is_empty()
+  expect 224 <= ticks_until_paddling(edit heat) <= 226
+}
+
+test "a ride that's under way at the horn is finished, and counts" {
+  var heat = with_ticks_left(heat_with_ride(), 10)
+  pump_for(edit heat, 150)
+  expect heat.ticks_left == 0 and not heat.is_over()
+
+  heat.kick_out()
+  expect heat.is_over() and heat.card.total() > 0
+}
+
+type Move = press(Arrow) | kick_out | wait(u8)
+type Moves = List<Move> where it.size <= 30
+
+test "whatever is pressed, the surfer stays on the reef and the total never falls" (moves: Moves) {
+  var heat = heat_with_ride()
+  for move in moves {
+    total = heat.card.total()
+    match move {
+      :press(arrow) => heat.press(arrow)
+      :kick_out => heat.kick_out()
+      :wait(ticks) => for _ in 0..ticks / 4 { heat.advance() }
+    }
+
+    (x, y) = heat.position()
+    expect -15.0 < x < 315.0 and 0.0 < y < 310.0
+    expect heat.card.total() >= total
+  }
+}
