@@ -57,7 +57,7 @@ pub fn Paddler.advance(edit self, next: Crest?) {
   }
 
   @x = (@x + @x_speed * tick_seconds).clamp(margin, reef.width - margin)
-  @y = (@y + @y_speed * tick_seconds).clamp(margin, reef.shore - 2.0 * margin)
+  @y = (@y + @y_speed * tick_seconds).clamp(margin, reef.inshore_limit - margin)
 }
 
 pub fn Paddler.is_in_white_water(self, crest: Crest) -> Bool {

@@ -9,6 +9,9 @@ import ./curves { between_samples, mix, ramp }
 
 pub const width = 300.0
 pub const shore = 290.0
+
+// The surfer stays outside this line, clear of the waves that dump on the sand.
+pub const inshore_limit = shore - 45.0
 pub const open_sea_depth = 6.5
 
 // Soundings are taken on a square grid, which reaches a little way up the beach.
@@ -32,7 +35,7 @@ pub type Reef {
 }
 
 // A stretch of an arm. `sweep` is how far it goes towards the beach for each meter along it.
-data Section { length: F64, sweep: F64 }
+data Section { length: F64, sweep: F64, has_head: Bool = false }
 
 // A mound of coral, which trips a wave early.
 data Head { x: F64, y: F64, radius: F64, height: F64 }
@@ -78,14 +81,25 @@ fn Plan.generate(edit rng: Rng) -> Plan {
   left = generate_arm(edit rng)
   right = generate_arm(edit rng)
   var plan = Plan { peak_x, left, right }
-  for offset in [-85.0, -50.0, 50.0, 85.0] {
-    x = peak_x + offset + mix(-12.0, 12.0, rng.float())
+  for offset in head_offsets(left).map(offset => -offset) + head_offsets(right) {
+    x = peak_x + offset
     y = plan.ledge_y(x) + mix(-14.0, 6.0, rng.float())
-    radius = mix(7.0, 11.0, rng.float())
+    radius = mix(7.0, 10.0, rng.float())
     plan.heads.push(Head { x, y, radius, height: mix(0.2, 0.45, rng.float()) })
   }
 
   plan
+}
+
+// Heads grow in the middle of slow sections. On a fast one, a head would leave no way through.
+fn head_offsets(arm: [Section]) -> List<F64> {
+  var offsets = List<F64>(), start = 0.0
+  for section in arm {
+    if section.has_head { offsets.push(start + section.length / 2.0) }
+    start += section.length
+  }
+
+  offsets
 }
 
 // An arm begins gently, so that there's time to get going. Then fast and slow sections take turns,
@@ -98,9 +112,10 @@ fn generate_arm(edit rng: Rng) -> List<Section> {
   var remaining = arm_length - sections.sum(section => section.length)
   var is_fast = rng.chance(0.5)
   while remaining > 0.0 {
-    length = min(mix(15.0, 27.0, rng.float()), remaining)
+    longest = if is_fast { 23.0 } else { 28.0 }
+    length = min(mix(longest - 8.0, longest, rng.float()), remaining)
     sweep = if is_fast { mix(0.4, 0.65, rng.float()) } else { mix(1.35, 1.8, rng.float()) }
-    sections.push(Section { length, sweep })
+    sections.push(Section { length, sweep, has_head: not is_fast and length >= 20.0 })
     remaining -= length
     is_fast = not is_fast
   }

@@ -32,6 +32,7 @@ const foam_endurance = 1.0
 pub table Ending | is_completed: Bool {
   kicked_out     | true
   left_behind    | true
+  rode_in        | true
   wiped_out      | false
 }
 
@@ -132,8 +133,9 @@ pub fn Ride.advance(edit self, on: Wave) -> Ending? {
   is_hit = crest.is_white_water() or (crest.is_broken() and @lift > at_the_lip)
   @balance = approach(@balance, if is_hit { 0.0 } else { 1.0 }, 1.0 / foam_endurance)
   if @balance <= 0.0 { return :wiped_out }
-  if not is_hit and (@pace < stalling_pace or not 0.0 < @x < reef.width) { return :left_behind }
-  none
+  if is_hit { return none }
+  if crest.y >= reef.inshore_limit { return :rode_in }
+  if @pace < stalling_pace or not 0.0 < @x < reef.width { :left_behind } else { none }
 }
 
 // All pace comes from height. A drop pays in full, and a climb is cheaper where the face is steep,

@@ -111,3 +111,11 @@ test "riding off the end of the reef completes the ride" {
   var ride = riding_at(295.0, 0.5, false)
   expect run(edit ride, wave_with_edge(), pumps: true) == some(:left_behind) and ride.x < 301.0
 }
+
+test "a ride that nears the beach is completed before the wave dumps on the sand" {
+  seabed = reef.shaped_reef((_, y) => min(2.8, (reef.shore - y) * 0.13))
+  var on = Wave.new(1.6), ride = Ride.new(110.0, true)
+  while on.crest_at(110.0).y < reef.inshore_limit { on.advance(seabed, 0.0) }
+
+  expect ride.advance(on) == some(:rode_in) and not on.crest_at(110.0).is_broken()
+}

@@ -45,10 +45,12 @@ fn height_in(swell: F64, depth: F64) -> F64 {
   swell * (reef.open_sea_depth / max(depth, 0.1)).sqrt().sqrt()
 }
 
-// The depth at which `height_in` reaches the breaking ratio, to tell the player.
-pub fn Wave.breaking_depth(self) -> F64 {
-  (@swell * reef.open_sea_depth.pow(0.25) / breaking_ratio).pow(0.8)
+// The depth at which the wave gets this steep. It's the inverse of `height_in`, to tell the player.
+pub fn Wave.depth_at_steepness(self, steepness: F64) -> F64 {
+  (@swell * reef.open_sea_depth.pow(0.25) / (breaking_ratio * steepness)).pow(0.8)
 }
+
+pub fn Wave.breaking_depth(self) -> F64 { @depth_at_steepness(1.0) }
 
 pub fn Crest.is_broken(self) -> Bool { @broken_for is not none }
 

@@ -1,0 +1,69 @@
+// One line of advice for each moment, so that the game teaches itself.
+import ./heat { Heat }
+import ./paddler { Paddler, catchable_steepness }
+import ./ride { Ride }
+import ./sea { Sea }
+import ./wave { Wave }
+
+pub table Advice | words: Str                                      | is_urgent: Bool {
+  wait           | "Good spot. Wait for the wave to come close."   | false
+  move_in        | "Too deep here for the next wave. Paddle in ↓, or let it pass." | false
+  move_out       | "The next wave will break outside you. Paddle out ↑." | false
+  paddle         | "PADDLE! Hold ↓"                                | true
+  pump           | "Pump for pace: ↑ when you're low on the face, ↓ when you're high." | false
+  race           | "The section ahead is about to fall. Race it!"  | true
+  cut_back       | "Too far ahead. Cut back towards the break."    | false
+  turn_out       | "Turn again, away from the break!"              | true
+  hang_on        | "White water! Get back to the open face."       | true
+  kick_out       | "CLOSING OUT! Space to kick out and keep your points." | true
+  rest           | "The jet ski is taking you back to the lineup." | false
+}
+
+// It's time to paddle when the crest is this many meters away.
+const paddling_distance = 12.0
+
+// How much shallower the water gets while the surfer paddles for a wave.
+const depth_lost_paddling = 0.45
+
+pub fn advice(heat: Heat) -> Advice {
+  match heat.surfer {
+    :paddling(paddler) => paddling_advice(paddler, heat.sea)
+    :riding(number, ride) => riding_advice(ride, heat.sea.wave(number), heat.sea.seabed.peak.0)
+    :towed(_) => :rest
+  }
+}
+
+fn paddling_advice(paddler: Paddler, sea: Sea) -> Advice {
+  next = sea.wave(sea.next_wave_at(paddler.x, paddler.y) else return :wait)
+  crest = next.crest_at(paddler.x)
+  depth = sea.depth(paddler.x, paddler.y)
+  if crest.is_broken() { return :move_out }
+  if depth > next.depth_at_steepness(catchable_steepness) + depth_lost_paddling { return :move_in }
+  if paddler.y - crest.y < paddling_distance { return :paddle }
+  if depth < next.breaking_depth() + depth_lost_paddling { :move_out } else { :wait }
+}
+
+fn riding_advice(ride: Ride, on: Wave, peak_x: F64) -> Advice {
+  if not ride.can_kick_out(on) { return :hang_on }
+  if is_all_steeper(0.86, on, ride.x - 30.0, ride.x + 30.0) { return :kick_out }
+
+  gap = on.gap_to_edge(wave.strip_at(ride.x)) else return :pump
+  is_heading_out = ride.is_going_right == (ride.x >= peak_x)
+  if not is_heading_out {
+    return if gap < 11 or on.crest_at(ride.x).is_broken() { :turn_out } else { :pump }
+  }
+
+  here = on.crest_at(ride.x).steepness()
+  ahead = on.crest_at(ride.x + 10.0 * ride.direction()).steepness()
+  if ahead > 0.88 { return :race }
+
+  // A lead is worth keeping if the wall is steep here or ahead, and out in the channel it's too
+  // late.
+  if gap > 13 and ahead < 0.9 * here and 0.42 < here < 0.74 { :cut_back } else { :pump }
+}
+
+fn is_all_steeper(steepness: F64, on: Wave, from_x: F64, to_x: F64) -> Bool {
+  on.strips[wave.strip_at(from_x)..wave.strip_at(to_x) + 1].all(
+    crest => crest.steepness() > steepness
+  )
+}

@@ -1,0 +1,61 @@
+import ./heat { current_ride, heat_with_ride, pump_for }
+
+// Does what the advice says, and nothing cleverer.
+pub fn follow_advice(edit heat: Heat) {
+  match advice(heat) {
+    :move_in | :paddle => heat.press(:down)
+    :move_out => heat.press(:up)
+    :kick_out => heat.kick_out()
+    :cut_back | :turn_out => if current_ride(heat) is some(ride) {
+      heat.press(if ride.is_going_right { :left } else { :right })
+    }
+    :wait | :pump | :race | :hang_on | :rest => {}
+  }
+
+  if current_ride(heat) is some(ride) {
+    if ride.lift < 0.3 { heat.press(:up) }
+    if ride.lift > 0.7 { heat.press(:down) }
+  }
+}
+
+// A player who looks at the screen three times a second.
+fn play(edit heat: Heat, rides: Size) {
+  while not heat.is_over() and heat.card.rides.size < rides {
+    follow_advice(edit heat)
+    for _ in 0..8 { heat.advance() }
+  }
+}
+
+test "following the advice gets two good rides on any reef" (seed: Int) {
+  set_time_limit(120s)
+  var heat = Heat.new(seed)
+  play(edit heat, rides: 2)
+  expect heat.card.second_best >= 100
+}
+
+test "the advice is to wait only where the next wave can be caught" {
+  sea = Heat.new(2).sea
+  (x, _) = sea.seabed.peak
+  expect paddling_advice(Paddler { x, y: 40.0 }, sea) == :move_in
+  expect paddling_advice(Paddler { x, y: 70.0 }, sea) == :wait
+  expect paddling_advice(Paddler { x, y: 120.0 }, sea) == :move_out
+}
+
+test "a closeout is called in time to kick out" {
+  var heat = heat_with_ride(seed: 6), warned_ticks = 0
+  while current_ride(heat) is not none {
+    if advice(heat) is :kick_out { warned_ticks += 1 }
+    pump_for(edit heat, 1)
+  }
+
+  expect heat.surfer is :towed(tow) and tow.ending is :wiped_out
+  expect warned_ticks >= 35
+}
+
+// On these, a fast section met a coral head, the channel led into the shore break, or the advice
+// was to cut back just before a fast section.
+test "reefs that once beat the advice can be surfed" {
+  var heat = Heat.new(each(245, 554, 1059, 1343, 1714, 2115))
+  play(edit heat, rides: 2)
+  expect heat.card.second_best >= 100
+}
