@@ -1,4 +1,5 @@
 // What the player is looking at, and what their commands do. It knows nothing of keys or cells.
+import ./camera { Camera }
 import ./heat { Heat }
 import ./paddler { Arrow }
 
@@ -7,14 +8,19 @@ pub type Stage = title | surfing | paused | results
 pub type App {
   pub readonly reef_number: Int,
   pub readonly heat: Heat,
+  pub readonly camera: Camera,
   pub readonly stage: Stage = :title,
 }
 
-pub fn App.new(reef_number: Int) -> App { App { reef_number, heat: Heat.new(reef_number) } }
+pub fn App.new(reef_number: Int) -> App {
+  heat = Heat.new(reef_number)
+  App { reef_number, camera: Camera.on(heat), heat }
+}
 
 pub fn App.tick(edit self) {
   if @stage is not :surfing { return }
   @heat.advance()
+  @camera.follow(@heat)
   if @heat.is_over() { @stage = :results }
 }
 

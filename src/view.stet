@@ -5,6 +5,7 @@ import ./app { App }
 import ./chart
 import ./paddler { Arrow }
 import ./picture { Picture }
+import ./scene
 import ./timing { ticks_per_second }
 
 table arrow_for(key: Key) -> Arrow? {
@@ -33,8 +34,19 @@ pub fn show(edit app: App, has_color: Bool) {
   ui.canvas((edit frame) => draw_sea(edit frame, app, has_color))
 }
 
+// The close-up chart takes a quarter of the width, on the right.
 fn draw_sea(edit frame: Frame, app: App, has_color: Bool) {
-  var whole = Picture.new(frame.columns, frame.rows)
-  chart.draw_whole(edit whole, app.heat)
-  whole.show(edit frame, 0, has_color)
+  if app.stage is :paused {
+    var whole = Picture.new(frame.columns, frame.rows)
+    chart.draw_whole(edit whole, app.heat)
+    return whole.show(edit frame, 0, has_color)
+  }
+
+  var nearby = Picture.new(frame.columns / 4, frame.rows)
+  chart.draw_nearby(edit nearby, app.heat)
+  nearby.show(edit frame, frame.columns - nearby.width, has_color)
+
+  var outlook = Picture.new(max(frame.columns - nearby.width - 1, 0), frame.rows)
+  scene.draw(edit outlook, app.heat.sea, app.camera.lens_for(outlook))
+  outlook.show(edit frame, 0, has_color)
 }
