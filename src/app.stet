@@ -1,7 +1,11 @@
 // What the player is looking at, and what their commands do. It knows nothing of keys or cells.
 import ./camera { Camera }
+import ./figure { Mark }
 import ./heat { Heat }
 import ./paddler { Arrow }
+
+// How many ticks the board's track lasts.
+const track_length = 40
 
 pub type Stage = title | surfing | paused | results
 
@@ -10,6 +14,7 @@ pub type App {
   pub readonly heat: Heat,
   pub readonly camera: Camera,
   pub readonly stage: Stage = :title,
+  pub readonly track: List<Mark> = [],
 }
 
 pub fn App.new(reef_number: Int) -> App {
@@ -21,7 +26,14 @@ pub fn App.tick(edit self) {
   if @stage is not :surfing { return }
   @heat.advance()
   @camera.follow(@heat)
+  @extend_track()
   if @heat.is_over() { @stage = :results }
+}
+
+fn App.extend_track(edit self) {
+  :riding(_, ride) = @heat.surfer else return @track.clear()
+  @track.push(Mark { x: ride.x, lift: ride.lift })
+  if @track.size > track_length { _ = @track.remove(0) }
 }
 
 pub fn App.press(edit self, arrow: Arrow) {

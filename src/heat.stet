@@ -22,6 +22,8 @@ const tow_travel_seconds = 3.0
 
 pub data Tow { from: (F64, F64), ending: Ending, ride_score: Size, seconds_left: F64 }
 
+pub fn Tow.is_moving(self) -> Bool { @seconds_left < tow_travel_seconds }
+
 pub type Surfer = paddling(Paddler) | riding(wave_number: Int, Ride) | towed(Tow)
 
 pub type Heat {

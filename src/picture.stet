@@ -56,6 +56,10 @@ pub fn Picture.paint(edit self, x: Int, y: Int, paint: Color) {
   if 0 <= x < @width and 0 <= y < @height { @pixels[y * @width + x] = paint }
 }
 
+pub fn Picture.tint(edit self, x: Int, y: Int, tint: Color, share: F64) {
+  if 0 <= x < @width and 0 <= y < @height { @paint(x, y, @at(x, y).towards(tint, share)) }
+}
+
 // The pixel that a position falls in.
 pub fn pixel(position: F64) -> Int { position.floor().to_int_clamped(-1_000_000, 1_000_000) }
 

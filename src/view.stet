@@ -3,6 +3,7 @@ import extra/term_ui as ui
 import extra/tui { Frame, Key }
 import ./app { App }
 import ./chart
+import ./figure
 import ./paddler { Arrow }
 import ./picture { Picture }
 import ./scene
@@ -47,6 +48,8 @@ fn draw_sea(edit frame: Frame, app: App, has_color: Bool) {
   nearby.show(edit frame, frame.columns - nearby.width, has_color)
 
   var outlook = Picture.new(max(frame.columns - nearby.width - 1, 0), frame.rows)
-  scene.draw(edit outlook, app.heat.sea, app.camera.lens_for(outlook))
+  lens = app.camera.lens_for(outlook)
+  scene.draw(edit outlook, app.heat.sea, lens)
+  figure.draw(edit outlook, app.heat, app.track, lens)
   outlook.show(edit frame, 0, has_color)
 }

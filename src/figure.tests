@@ -1,0 +1,31 @@
+import ./camera { Camera }
+import ./heat { current_ride, heat_with_ride, pump_for }
+
+// The highest row in which the vest is drawn.
+fn vest_row(heat: Heat) -> Int? {
+  var picture = Picture.new(60, 21)
+  draw(edit picture, heat, [], Camera.on(heat).lens_for(picture))
+  for row in 0..picture.height {
+    if picture.at(30, row) == surfer_color { return row }
+  }
+
+  none
+}
+
+test "the surfer is in the middle of the picture, and is drawn higher when high on the face" {
+  expect vest_row(Heat.new(2)) is not none
+
+  var heat = heat_with_ride(2), high = List<Int>(), low = List<Int>()
+  pump_for(edit heat, 100)
+  for _ in 0..100 {
+    pump_for(edit heat, 1)
+    lift = current_ride(heat)?.lift else panic("the ride ended early")
+    row = vest_row(heat) else panic("the surfer is out of sight")
+    if lift > 0.75 { high.push(row) }
+    if lift < 0.25 { low.push(row) }
+  }
+
+  expect high.max() is some(lowest_high)
+    and low.min() is some(highest_low)
+    and lowest_high + 4 < highest_low
+}
