@@ -3,6 +3,7 @@ import ./camera { Camera }
 import ./figure { Mark }
 import ./heat { Heat }
 import ./paddler { Arrow }
+import ./timing { Metronome }
 
 // How many ticks the board's track lasts.
 const track_length = 40
@@ -15,11 +16,17 @@ pub type App {
   pub readonly camera: Camera,
   pub readonly stage: Stage = :title,
   pub readonly track: List<Mark> = [],
+  metronome: Metronome = Metronome.new(),
 }
 
 pub fn App.new(reef_number: Int) -> App {
   heat = Heat.new(reef_number)
   App { reef_number, camera: Camera.on(heat), heat }
+}
+
+// `now` is how long the program has been running.
+pub fn App.catch_up(edit self, now: Duration) {
+  for _ in 0..@metronome.ticks_due(now) { @tick() }
 }
 
 pub fn App.tick(edit self) {

@@ -7,7 +7,7 @@ import ./figure
 import ./paddler { Arrow }
 import ./picture { Picture }
 import ./scene
-import ./timing { ticks_per_second }
+import ./timing { tick_time }
 
 table arrow_for(key: Key) -> Arrow? {
   :up or :char('w')    => :up
@@ -30,7 +30,7 @@ pub fn show(edit app: App, has_color: Bool) {
   if ui.is_pressed(:char('r')) { app.surf_again() }
   if ui.is_pressed(:char('n')) { app.next_reef() }
   if ui.is_pressed(:char('q')) { ui.quit() }
-  if app.stage is :surfing and ui.every("tick", 1s / ticks_per_second) { app.tick() }
+  if app.stage is :surfing and ui.every("tick", tick_time) { app.catch_up(ui.elapsed()) }
 
   ui.canvas((edit frame) => draw_sea(edit frame, app, has_color))
 }

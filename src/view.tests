@@ -25,16 +25,16 @@ fn Game.wait(edit self, ticks: Int) {
 
 test "the clock runs only while surfing" {
   var game = Game.new((20, 8))
-  game.wait(5)
+  game.wait(15)
   _ = game.type_in(" ")
   game.wait(10)
   _ = game.type_in("p")
-  game.wait(5)
+  game.wait(15)
   expect game.app.heat.ticks_left == 6000 - 10
 
   _ = game.type_in(each("p", " "))
-  game.wait(5)
-  expect game.app.heat.ticks_left == 6000 - 15
+  game.wait(15)
+  expect game.app.heat.ticks_left == 6000 - 25
 }
 
 test "the arrows and WASD both paddle" {
