@@ -4,6 +4,7 @@ import extra/tui { Frame, Key }
 import ./app { App }
 import ./chart
 import ./figure
+import ./gauges
 import ./paddler { Arrow }
 import ./picture { Picture }
 import ./scene
@@ -32,7 +33,14 @@ pub fn show(edit app: App, has_color: Bool) {
   if ui.is_pressed(:char('q')) { ui.quit() }
   if app.stage is :surfing and ui.every("tick", tick_time) { app.catch_up(ui.elapsed()) }
 
-  ui.canvas((edit frame) => draw_sea(edit frame, app, has_color))
+  ui.canvas((edit frame) => draw(edit frame, app, has_color))
+}
+
+fn draw(edit frame: Frame, app: App, has_color: Bool) {
+  var sea = Frame.new((frame.columns, frame.rows - gauges.rows_above - gauges.rows_below))
+  draw_sea(edit sea, app, has_color)
+  frame.put_frame(0, gauges.rows_above, sea)
+  gauges.draw(edit frame, app.heat)
 }
 
 // The close-up chart takes a quarter of the width, on the right.

@@ -1,0 +1,105 @@
+// The lines of text around the picture: the score above it, and readings and advice below.
+import extra/tui { Frame, Style }
+import ./coach
+import ./curves { ramp }
+import ./heat { Heat, Tow }
+import ./paddler { Paddler, speed_to_catch }
+import ./ride { Ending, Ride }
+import ./sea { Sea }
+import ./timing { ticks_per_second }
+import ./wave { Wave }
+
+pub const rows_above = 1
+pub const rows_below = 2
+
+const label_style = Style { dim: true }
+const value_style = Style { bold: true }
+const urgent_style = Style { color: :black, background: :yellow, bold: true }
+
+const bar_length = 8
+const pace_of_full_bar = 10.0
+
+pub table ending_words(ending: Ending) -> Str {
+  :kicked_out  => "Kicked out"
+  :left_behind => "The wave left you"
+  :rode_in     => "Rode it all the way in"
+  :wiped_out   => "WIPEOUT"
+}
+
+pub fn draw(edit frame: Frame, heat: Heat) {
+  draw_score(edit frame, heat)
+
+  frame.put(1, frame.rows - 2, "", value_style)
+  match heat.surfer {
+    :paddling(paddler) => paddling_readings(edit frame, paddler, heat.sea)
+    :riding(number, ride) => riding_readings(edit frame, ride, heat.sea.wave(number))
+    :towed(tow) => tow_readings(edit frame, tow)
+  }
+
+  advice = coach.advice(heat)
+  frame.put(
+    0,
+    frame.rows - 1,
+    " {advice.words} ",
+    if advice.is_urgent { urgent_style } else { Style {} },
+  )
+}
+
+fn draw_score(edit frame: Frame, heat: Heat) {
+  seconds = heat.ticks_left.ceil_div(ticks_per_second)
+  clock_style = if seconds <= 30 { urgent_style } else { value_style }
+  frame.put(0, 0, " {seconds / 60}:{(seconds % 60).zero_pad(2)} ", clock_style)
+  frame.append("  ", value_style)
+  reading(edit frame, "Total", "{heat.card.total()} = {heat.card.best} + {heat.card.second_best}")
+
+  tide = heat.sea.tide().round_to(1)
+  trend = if heat.sea.is_tide_rising() { "rising" } else { "falling" }
+  reading(edit frame, "Tide", "{if tide < 0.0 { "-" } else { "+" }}{meters(tide.abs())} {trend}")
+  frame.append("p pause  q quit", label_style)
+}
+
+fn paddling_readings(edit frame: Frame, paddler: Paddler, sea: Sea) {
+  reading(edit frame, "Depth", meters(sea.depth(paddler.x, paddler.y)))
+  number = sea.next_wave_at(paddler.x, paddler.y) else return
+  next = sea.wave(number)
+  crest = next.crest_at(paddler.x)
+  reading(
+    edit frame,
+    "Next",
+    "{meters(next.swell)}, breaks at depth {meters(next.breaking_depth())}",
+  )
+  reading(
+    edit frame,
+    "Then",
+    if sea.waves.get(number + 1) is some(after) { meters(after.swell) } else { "?    " },
+  )
+  reading(edit frame, "Speed", bar(paddler.y_speed / speed_to_catch(crest)))
+}
+
+fn riding_readings(edit frame: Frame, ride: Ride, on: Wave) {
+  reading(edit frame, "Ride", "{ride.score()}".pad_end(4))
+  reading(edit frame, "Pace", bar(ride.pace / pace_of_full_bar))
+  reading(edit frame, "Balance", bar(ride.balance))
+  if on.gap_to_edge(wave.strip_at(ride.x)) is some(gap) {
+    side = if on.crest_at(ride.x).is_broken() { "behind" } else { "ahead of" }
+    frame.append("{gap} m", value_style)
+    frame.append(" {side} the break", label_style)
+  }
+}
+
+fn tow_readings(edit frame: Frame, tow: Tow) {
+  outcome = if tow.ending.is_completed { "on the card" } else { "lost" }
+  frame.append("{ending_words(tow.ending)}: {tow.ride_score} points {outcome}.", value_style)
+}
+
+fn reading(edit frame: Frame, label: Str, value: Str) {
+  frame.append("{label} ", label_style)
+  frame.append("{value}   ", value_style)
+}
+
+fn meters(length: F64) -> Text { "{length.to_fixed(1)} m" }
+
+fn bar(share: F64) -> Text {
+  filled = (ramp(0.0, 1.0, share) * F64(bar_length)).to_int_clamped(0, bar_length)
+  "█".repeat(filled) + "·".repeat(bar_length - filled)
+}
