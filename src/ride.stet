@@ -54,6 +54,7 @@ pub type Ride {
   // From 1 down to 0, which is a wipeout.
   pub readonly balance: F64 = 1.0,
   pub readonly turns: List<ScoredTurn> = [],
+  pub readonly seconds_since_turn: F64 = 0.0,
   lift_at_last_turn: F64 = takeoff_lift,
   x_at_last_cutback: F64,
 }
@@ -91,6 +92,7 @@ pub fn Ride.steer(edit self, arrow: Arrow, on: Wave) {
 
   if has_control and made is some(turn) and gap is some(meters) {
     @turns.push(ScoredTurn { turn, gap: meters })
+    @seconds_since_turn = 0.0
   }
 }
 
@@ -122,6 +124,7 @@ pub fn Ride.advance(edit self, on: Wave) -> Ending? {
   claim @turns == old @turns
 
   crest = on.crest_at(@x)
+  @seconds_since_turn += tick_seconds
   @swing = approach(@swing, @direction(), 4.5)
   @pitch = approach(@pitch, if @is_climbing { 1.0 } else { -1.0 }, 12.0)
   lift = (@lift + @pitch * (0.42 + 0.05 * @pace) * tick_seconds).clamp(0.0, 1.0)

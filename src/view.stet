@@ -2,6 +2,7 @@
 import extra/term_ui as ui
 import extra/tui { Frame, Key }
 import ./app { App }
+import ./cards
 import ./chart
 import ./figure
 import ./gauges
@@ -39,11 +40,14 @@ pub fn show(edit app: App, has_color: Bool) {
 fn draw(edit frame: Frame, app: App, has_color: Bool) {
   var sea = Frame.new((frame.columns, frame.rows - gauges.rows_above - gauges.rows_below))
   draw_sea(edit sea, app, has_color)
+  cards.draw(edit sea, app, center: (sea.columns - chart_columns(sea)) / 2)
   frame.put_frame(0, gauges.rows_above, sea)
-  gauges.draw(edit frame, app.heat)
+  if app.stage is :surfing | :paused { gauges.draw(edit frame, app.heat) }
 }
 
 // The close-up chart takes a quarter of the width, on the right.
+fn chart_columns(frame: Frame) -> Size { frame.columns / 4 }
+
 fn draw_sea(edit frame: Frame, app: App, has_color: Bool) {
   if app.stage is :paused {
     var whole = Picture.new(frame.columns, frame.rows)
@@ -51,7 +55,7 @@ fn draw_sea(edit frame: Frame, app: App, has_color: Bool) {
     return whole.show(edit frame, 0, has_color)
   }
 
-  var nearby = Picture.new(frame.columns / 4, frame.rows)
+  var nearby = Picture.new(chart_columns(frame), frame.rows)
   chart.draw_nearby(edit nearby, app.heat)
   nearby.show(edit frame, frame.columns - nearby.width, has_color)
 

@@ -1,3 +1,6 @@
+import ./app { play_until }
+import ./heat { current_ride }
+
 // A game on a terminal that isn't there.
 type Game { app: App, session: ui.Session, has_color: Bool = true }
 
@@ -68,4 +71,53 @@ test "a stray key can't throw away a heat or its results" {
   expect game.app.reef_number == 3
     and game.app.stage is :surfing
     and game.app.heat.ticks_left == 6000
+}
+
+test "the title gives the keys, and a pause shows the whole reef" {
+  var game = Game.new()
+  expect game.screen().contains("JUST AHEAD OF THE BREAK  ·  Reef 2")
+  expect game.screen().contains("Space start")
+  expect not game.type_in(" ").contains("Space start")
+  expect game.type_in("p").contains("Reef 2, paused")
+}
+
+test "a turn's points are called out" {
+  var game = Game.new()
+  play_until(edit game.app, app => current_ride(app.heat) is some(ride) and ride.score() > 0)
+  scored = current_ride(game.app.heat)?.turns.last() else panic("there's no turn")
+  expect game.screen().contains(" {scored.turn.title} +{scored.points()} ")
+}
+
+test "the results list every completed ride, and add up the best two" {
+  var game = Game.new()
+  play_until(edit game.app, app => app.stage is :results)
+  rides = game.app.heat.card.rides.sorted().reversed()
+  screen = game.screen()
+  expect rides.size > 2 and rides.all(ride => screen.contains(" {ride} "))
+  expect screen.contains("Best two: {rides[0]} + {rides[1]} = {rides[0] + rides[1]}")
+}
+
+test "every stage can be drawn at any size, with or without color" {
+  set_time_limit(120s)
+  var game = Game.new()
+  game.has_color = each(true, false)
+  for stage in 0..5 {
+    match stage {
+      1 => play_until(
+        edit game.app,
+        app => current_ride(app.heat) is some(ride) and ride.score() > 99,
+      )
+      2 => game.app.toggle_pause()
+      3 => play_until(edit game.app, app => app.heat.surfer is :towed(_))
+      4 => play_until(edit game.app, app => app.stage is :results)
+      else => {}
+    }
+
+    for size in [(0, 0), (1, 1), (1, 30), (90, 3), (3, 4), (40, 12), (80, 24)] {
+      game.session.resize(size)
+      expect game.screen().lines().size <= size.1
+    }
+
+    expect game.screen().contains("▀") == game.has_color
+  }
 }
