@@ -12,7 +12,7 @@ const depth_colors = [
   (2.2, color(0x27a5b0)),
   (3.2, color(0x177ca6)),
   (4.5, color(0x125590)),
-  (6.5, color(0x0c3166)),
+  (6.5, color(0x0a387a)),
 ]
 
 // The chart shows depth in steps of this many meters.
@@ -75,7 +75,7 @@ fn draw(edit picture: Picture, heat: Heat, window: Window) {
   (x, y) = heat.position()
   (column, row) = (pixel((x - window.left) / window.scale), window.row_of(y))
   for (right, down) in [(0, 0), (-1, 0), (1, 0), (0, -1), (0, 1)] {
-    picture.paint(column + right, row + down, surfer_color)
+    picture.paint_solid(column + right, row + down, surfer_color)
   }
 }
 

@@ -80,7 +80,7 @@ fn stamp(edit picture: Picture, pose: [Str], at: (Int, Int), faces_left: Bool) {
     for column in 0..line.size * scale {
       paint = pixel_color(line[column / scale]) else continue
       offset = column - line.size * scale / 2
-      picture.paint(
+      picture.paint_solid(
         at.0 + if faces_left { -offset } else { offset },
         at.1 + row + 1 - pose.size * scale,
         paint,

@@ -42,7 +42,13 @@ fn Color.brightness(self) -> F64 { (0.3 * @red + 0.59 * @green + 0.11 * @blue) /
 // From dark to bright, for a terminal without colors.
 const shades = " .:-=+*#%"
 
-pub type Picture { pub readonly width: Size, pub readonly height: Size, pixels: List<Color> }
+pub type Picture {
+  pub readonly width: Size,
+  pub readonly height: Size,
+  pixels: List<Color>,
+  // Pixels that have to stand out even without colors.
+  solid: Set<(Int, Int)> = Set(),
+}
 
 // A black picture that fills this many cells.
 pub fn Picture.new(columns: Size, rows: Size) -> Picture {
@@ -54,6 +60,11 @@ pub fn Picture.at(self, x: Int, y: Int) -> Color { @pixels[y * @width + x] }
 // Anything outside the picture is left out.
 pub fn Picture.paint(edit self, x: Int, y: Int, paint: Color) {
   if 0 <= x < @width and 0 <= y < @height { @pixels[y * @width + x] = paint }
+}
+
+pub fn Picture.paint_solid(edit self, x: Int, y: Int, paint: Color) {
+  @paint(x, y, paint)
+  @solid.add((x, y))
 }
 
 pub fn Picture.tint(edit self, x: Int, y: Int, tint: Color, share: F64) {
@@ -71,6 +82,8 @@ pub fn Picture.show(self, edit frame: Frame, column: Int, has_color: Bool) {
       if has_color {
         style = Style { color: top.for_terminal(), background: bottom.for_terminal() }
         frame.put(column + x, row, if style.color == style.background { " " } else { "▀" }, style)
+      } else if @solid.has((x, 2 * row)) or @solid.has((x, 2 * row + 1)) {
+        frame.put(column + x, row, "█", Style {})
       } else {
         brightness = top.towards(bottom, 0.5).brightness()
         shade = (brightness * F64(shades.size)).to_int_clamped(0, shades.size - 1)

@@ -6,7 +6,7 @@ import ./sea { Sea }
 import ./water
 
 const sky_colors = [(0.0, color(0x5b9fdc)), (0.7, color(0xb5d9ee)), (1.0, color(0xf6e7cf))]
-const haze_color = color(0x3a6da6)
+const haze_color = color(0x286eaa)
 
 // The water between these distances from the camera is drawn, and above it is the sky.
 const nearest = 30.0
