@@ -19,17 +19,24 @@ pub fn follow_advice(edit heat: Heat) {
 }
 
 // A player who looks at the screen three times a second.
-fn play(edit heat: Heat, rides: Size) {
+fn play(edit heat: Heat, rides: Size, goes_left: Bool = false) {
   while not heat.is_over() and heat.card.rides.size < rides {
     follow_advice(edit heat)
+    if goes_left and heat.surfer is :paddling(paddler) and paddler.x > heat.sea.seabed.peak.0 {
+      heat.press(:left)
+    }
+
     for _ in 0..8 { heat.advance() }
   }
 }
 
-test "following the advice gets two good rides on any reef" (seed: Int) {
+test "following the advice gets two good rides on either arm of any reef" (
+  seed: Int,
+  goes_left: Bool,
+) {
   set_time_limit(120s)
   var heat = Heat.new(seed)
-  play(edit heat, rides: 2)
+  play(edit heat, rides: 2, goes_left: goes_left)
   expect heat.card.second_best >= 100
 }
 
