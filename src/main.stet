@@ -1,4 +1,4 @@
-// surf [--reef NUMBER]
+// surf [REEF]
 //
 // Just Ahead of the Break: a surfing game that fills the terminal.
 import cli
@@ -11,10 +11,10 @@ import ./view
 
 // Pick a wave, paddle into it and surf along its breaking edge.
 data Options {
-  reef: u32?,  // surf this reef, and not a random one
+  reef: u32?,  // the number of the reef to surf, which is otherwise random
 }
 
-Options is cli.Cli { reef as "--reef NUMBER" }
+Options is cli.Cli { reef as "REEF" }
 
 // A random reef gets a number that's short enough to remember.
 const random_reefs = 10_000

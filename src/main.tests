@@ -37,14 +37,14 @@ test "it says so if there's no terminal" {
   expect main() == 1 and Log.lines.any(line => line.contains("can't use the terminal"))
 }
 
-test "--reef chooses the reef" {
+test "a number chooses the reef" {
   run_as_written()
-  Env.arguments = ["--reef", "4294967295"]
+  Env.arguments = ["4294967295"]
   Stdin.after(1s, "nq")
   expect main() == 0 and Stdout.out.contains("Reef 4294967296: 0 points")
 }
 
 test "a reef that isn't a number in range is refused" {
-  Env.arguments = ["--reef", each("pipeline", "-1", "4294967296")]
+  Env.arguments = [each("pipeline", "-1", "4294967296")]
   expect main() == 2
 }

@@ -1,6 +1,4 @@
-// Types into the built program, PROGRAM, on a terminal of its own, and checks what it draws.
-//
-// Keep this to starting, a key or two and quitting. Test whole screens with a ui.Session.
+// Plays the built program, PROGRAM, on a terminal of its own: it catches a wave and kicks out.
 import exec
 import net
 import settings
@@ -8,10 +6,20 @@ import tasks
 import extra/tui
 
 // Plays the program's output on `screen`, which is a terminal emulator, until that shows `text`.
+// Meanwhile it paddles as the screen advises.
 fn wait_for(terminal: net.Conn, edit screen: tui.Pane, text: Str) {
-  while not screen.frame(0).text().contains(text) {
+  var last_stroke = Clock.monotonic()
+  loop {
+    shown = screen.frame(0).text()
+    if shown.contains(text) { return }
+    if Clock.monotonic() - last_stroke > 100ms {
+      if shown.contains("PADDLE!") or shown.contains("Paddle in") { terminal.add("\x1b[B".bytes) }
+      if shown.contains("Paddle out") { terminal.add("\x1b[A".bytes) }
+      last_stroke = Clock.monotonic()
+    }
+
     output = tasks.limit_waits(10s, () => terminal.next()) catch _ { none }
-    _ = screen.push(output else panic("it didn't show {text}, but {screen.frame(0).text()}"))
+    _ = screen.push(output else panic("it didn't show {text}, but {shown}"))
   }
 }
 
@@ -25,11 +33,16 @@ fn main() {
     input_permit: exec.any_input(),
   }
 
-  :started(child) = exec.start(program, options) else panic("it didn't start")
+  :started(child) = exec.start("{program} 6", options) else panic("it didn't start")
   terminal = Exec.stream(child, :input) else panic("it has no terminal")
   var screen = tui.Pane.new(80, 24, 0)
+  wait_for(terminal, edit screen, "JUST AHEAD OF THE BREAK")
+  terminal.add(" ".bytes)
+  wait_for(terminal, edit screen, "Balance")
+  terminal.add(" ".bytes)
+  wait_for(terminal, edit screen, "Kicked out: 0 points on the card")
   terminal.add("q".bytes)
-  wait_for(terminal, edit screen, ": 0 points")
+  wait_for(terminal, edit screen, "Reef 6: 0 points")
 
   // Read to the end, since it can't end while the terminal's buffer is full.
   while tasks.limit_waits(10s, () => terminal.next()) is not none {}
