@@ -13,3 +13,18 @@
 5. A turn nearer the breaking edge never scores less than the same turn further away.
 6. My total is the sum of my two highest completed rides, so nothing I try later can lower it.
 7. Every reef that I'm given can be surfed.
+
+## Other rules
+- A ride that's under way when time runs out may be finished, and counts. Quitting abandons it.
+- A ride's score is the sum of its turns, so a ride without turns is completed with 0.
+- A turn needs some pace, and scores nothing in white water or before any of the wave has broken.
+  Wiggling earns nothing: a top or bottom turn needs 30% of the face since the last one, and a
+  cutback needs 4 m since the last cutback.
+- It's safe to be low under a falling lip, but not high beside it. You can't kick out in white water.
+- A ride is also completed when you run out of pace, leave the side of the reef or near the beach.
+- After a ride you're towed back to where you began. That takes 5 seconds, or 9 after a wipeout.
+- White water pushes a paddler a few meters towards the beach, and does no other harm.
+- Waves are 1.1 to 2.1 m, in sets of three or four. The tide moves 0.4 m either side of its mean.
+- Each arm of a reef ends either in a channel, where the wave fades, or in a closeout.
+- After the results, `r` surfs the same reef again. There and on the title, `n` goes to the next
+  reef. Nothing is saved, and the current heat's total is printed on the way out.
