@@ -1,3 +1,4 @@
+import random
 import ./app { play_until }
 import ./heat { current_ride }
 
@@ -120,4 +121,19 @@ test "every stage can be drawn at any size, with or without color" {
 
     expect game.screen().contains("▀") == game.has_color
   }
+}
+
+test "a heat of mashed keys, which strays all over the reef, is drawn to the end" {
+  set_time_limit(120s)
+  var game = Game.new((16, 8)), rng = random.new(each(0..4))
+  _ = game.type_in(" ")
+  while game.app.stage is not :results {
+    key = rng.choice(["w", "a", "s", "s", "d", " "]) else panic("there are keys")
+    for _ in 0..rng.below(30) {
+      _ = game.type_in(key)
+      for _ in 0..14 { game.app.tick() }
+    }
+  }
+
+  expect game.app.heat.card.total() == game.app.heat.card.rides.sorted().last_items(2).sum()
 }
