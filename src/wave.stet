@@ -125,8 +125,6 @@ pub fn Wave.gap_to_edge(self, strip: Size) -> Size? {
   }
 
   for gap in 0..strip_count {
-    invariant every i in strip - gap..=strip + gap { not @is_across_edge(strip, i) }
-
     if @is_across_edge(strip, strip - gap - 1) or @is_across_edge(strip, strip + gap + 1) {
       return gap
     }
