@@ -29,6 +29,8 @@ pub type Sea {
   next_wave_tick: Int = 0,
   waves_sent: Int = 0,
 }
+  // A new wave never takes the place of an earlier one.
+  claim every number, _ in @waves { number < @waves_sent }
 
 pub fn Sea.new(seed: Int) -> Sea {
   var rng = random.stream(seed, 1)
@@ -61,18 +63,35 @@ pub fn Sea.wave(self, number: Int) -> read Wave {
 }
 
 pub fn Sea.advance(edit self) {
+  claim @ticks == old @ticks + 1 and identical(@seabed, old @seabed)
+
+  // Every wave, old or new, breaks over this seabed and on the tide that the player is now shown.
+  claim every number, each in @waves {
+    each.follows((old @waves).get(number) else Wave.new(each.swell), @seabed, @tide())
+  }
+
   if @ticks >= @next_wave_tick { @send_wave() }
 
   @ticks += 1
   tide = @tide()
-  for _, edit each in @waves {
-    each.advance(@seabed, tide)
+  advance_all(edit @waves, @seabed, tide)
+  for _, each in @waves {
     for strip, crest in each.strips {
       if crest.broken_for == some(0.0) { @break_line[strip] = crest.y }
     }
   }
 
   @waves.retain((_, each) => not each.is_spent())
+}
+
+fn advance_all(edit waves: Map<Int, Wave>, seabed: Reef, tide: F64) {
+  claim every number, each in waves {
+    (old waves).get(number) is some(before)
+      and each.follows(before, seabed, tide)
+      and identical(each.swell, before.swell)
+  }
+
+  for _, edit each in waves { each.advance(seabed, tide) }
 }
 
 fn Sea.send_wave(edit self) {

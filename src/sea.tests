@@ -42,11 +42,57 @@ test "the tide goes the way that it says, and is part of the depth" {
   expect now.depth(150.0, 0.0) == reef.open_sea_depth + now.tide()
 }
 
+test "the tide moves 0.4 m either side of its mean" {
+  sea = Sea.new(each(0..3))
+  tides = List.filled_by(480, second => Sea { ..sea, ticks: second * ticks_per_second }.tide())
+  expect tides.all(tide => tide.abs() <= 0.4) and tides.sum().abs() < 1e-9
+  expect tides.any(tide => tide > 0.399) and tides.any(tide => tide < -0.399)
+}
+
+test "waves break at the depth that the player is shown, and the line is left just there" {
+  // These are a quarter of a tide apart.
+  var sea = Sea { ..Sea.new(3), ticks: each(0, 120, 240, 360) * ticks_per_second }, breaks = 0
+  for _ in 0..45 * ticks_per_second {
+    before = copy sea
+    sea.advance()
+    var line = copy before.break_line
+    for number, earlier in before.waves {
+      now = sea.wave(number)
+      for strip, crest in now.strips {
+        if earlier.strips[strip].is_broken() { continue }
+        depth = sea.depth(F64(strip), crest.y)
+        expect crest.is_broken() == (depth <= now.breaking_depth())
+        if crest.is_broken() {
+          line[strip] = crest.y
+          breaks += 1
+        }
+      }
+    }
+
+    expect sea.break_line == line
+  }
+
+  expect breaks > 100
+}
+
 test "the same wave breaks on the same line when the tide comes round again" {
   period = 480 * ticks_per_second
   (first, again) = (line_of(1.6, 3, 0), line_of(1.6, 3, period))
   expect first.count(y => y is not none) > 50
   for strip, y in first { expect (y else 0.0).is_near(again[strip] else 0.0, 1e-6) }
+}
+
+test "a wave breaks on the same line whatever waves come before and after it" {
+  var busy = sea_after(3, 10)
+  var lone = Sea { ..busy, waves: Map() }
+  for _ in 0..35 * ticks_per_second {
+    busy.advance()
+    lone.advance()
+    lone.next_wave_tick = Int.max_value()
+  }
+
+  expect busy.waves.keys().first_items(3) == [0, 1, 2] and lone.waves.keys() == [1]
+  expect busy.wave(1) == lone.wave(1) and lone.wave(1).strips.any(crest => crest.is_broken())
 }
 
 test "the line is further in at high tide than at low tide" {

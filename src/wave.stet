@@ -78,17 +78,25 @@ fn Crest.rolled(self, x: F64, swell: F64, seabed: Reef, tide: F64) -> Crest {
 }
 
 pub fn Wave.new(swell: F64) -> Wave {
+  claim every crest in result.strips { not crest.is_broken() }
+
   crest = Crest { y: start_y, depth: reef.open_sea_depth, height: swell }
   Wave { swell, strips: List.filled(strip_count, crest) }
 }
 
-pub fn Wave.advance(edit self, seabed: Reef, tide: F64) {
-  // A strip breaks just when it's too tall for the seabed and the tide at the place it has reached.
-  claim every i in 0..strip_count {
+// Whether this wave is what `before` may become in one tick. A strip breaks just when it's too tall
+// for the seabed and the tide at the place it has reached.
+pub spec fn Wave.follows(self, before: Wave, seabed: Reef, tide: F64) -> Bool {
+  every i in 0..strip_count {
     @strips[i].is_broken()
-      == ((old @strips)[i].is_broken()
+      == (before.strips[i].is_broken()
         or @strips[i].height >= 0.78 * (seabed.depth(F64(i), @strips[i].y) + tide))
   }
+}
+
+pub fn Wave.advance(edit self, seabed: Reef, tide: F64) {
+  claim @follows(old self, seabed, tide)
+  claim identical(@swell, old @swell)
 
   @strips = List.filled_by(strip_count, i => @strips[i].rolled(F64(i), @swell, seabed, tide))
 }
