@@ -45,6 +45,16 @@ fn height_in(swell: F64, depth: F64) -> F64 {
   swell * (reef.open_sea_depth / max(depth, 0.1)).sqrt().sqrt()
 }
 
+// Wherever a wave can stand, a centimeter less water makes it slower, taller and steeper.
+pub proof fn shallower_is_slower_and_steeper(swell: F64, deep: F64, shallow: F64) {
+  require 0.5 <= swell <= 3.0, 0.3 <= shallow, shallow + 0.01 <= deep <= 10.0
+
+  claim 0.0 < speed_in(shallow) < speed_in(deep)
+  claim height_in(swell, shallow) > height_in(swell, deep)
+  claim Crest { y: 0.0, depth: shallow, height: height_in(swell, shallow) }.steepness()
+    > Crest { y: 0.0, depth: deep, height: height_in(swell, deep) }.steepness()
+}
+
 // The depth at which the wave gets this steep. It's the inverse of `height_in`, to tell the player.
 pub fn Wave.depth_at_steepness(self, steepness: F64) -> F64 {
   (@swell * reef.open_sea_depth.pow(0.25) / (breaking_ratio * steepness)).pow(0.8)
@@ -98,16 +108,30 @@ pub fn Wave.advance(edit self, seabed: Reef, tide: F64) {
   claim @follows(old self, seabed, tide)
   claim identical(@swell, old @swell)
 
+  // The water beneath a strip is all that sets its speed and, until it breaks, its height.
+  claim every i, crest in @strips {
+    before = (old @strips)[i]
+    identical(crest.y, before.y + speed_in(before.depth) * tick_seconds)
+      and identical(crest.depth, seabed.depth(F64(i), crest.y) + tide)
+      and (before.is_broken() or identical(crest.height, height_in(@swell, crest.depth)))
+  }
+
   @strips = List.filled_by(strip_count, i => @strips[i].rolled(F64(i), @swell, seabed, tide))
 }
 
 // Whether all of it has run up the beach.
 pub fn Wave.is_spent(self) -> Bool { @strips.all(crest => crest.y > reef.shore + 6.0) }
 
-pub fn strip_at(x: F64) -> Size { x.round().to_int_clamped(0, strip_count - 1) }
+pub fn strip_at(x: F64) -> Size {
+  claim if 0.0 <= x <= reef.width { (F64(result) - x).abs() <= 0.501 }
+
+  x.round().to_int_clamped(0, strip_count - 1)
+}
 
 // The crest's shape is blended from two strips, and whether it's broken comes from the nearer.
 pub fn Wave.crest_at(self, x: F64) -> Crest {
+  claim identical(result.broken_for, @strips[strip_at(x)].broken_for)
+
   (before, share) = between_samples(x, 1.0, strip_count)
   (left, right) = (@strips[before], @strips[before + 1])
   Crest {
@@ -118,18 +142,25 @@ pub fn Wave.crest_at(self, x: F64) -> Crest {
   }
 }
 
+// Whether both strips are on the wave, and just one of them has broken.
+pub spec fn Wave.are_unlike(self, one: Int, other: Int) -> Bool {
+  0 <= one < strip_count
+    and 0 <= other < strip_count
+    and (@strips[one].broken_for is none) != (@strips[other].broken_for is none)
+}
+
 // A breaking edge is where a broken strip meets an unbroken one. Returns how many whole strips lie
 // between this one and the nearest edge, or none if the wave has no edge.
 pub fn Wave.gap_to_edge(self, strip: Size) -> Size? {
   require strip < strip_count
 
-  claim (result is none) == every i in 0..strip_count { not @is_across_edge(strip, i) }
+  claim (result is none) == every i in 0..strip_count { not @are_unlike(strip, i) }
   claim if result is some(gap) {
-    @is_across_edge(strip, strip - gap - 1) or @is_across_edge(strip, strip + gap + 1)
+    @are_unlike(strip, strip - gap - 1) or @are_unlike(strip, strip + gap + 1)
   }
 
   claim if result is some(gap) {
-    every i in strip - gap..=strip + gap { not @is_across_edge(strip, i) }
+    every i in strip - gap..=strip + gap { not @are_unlike(strip, i) }
   }
 
   for gap in 0..strip_count {

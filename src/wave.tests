@@ -26,6 +26,43 @@ test "a wave slows, grows and steepens all the way up a slope" {
   }
 }
 
+test "on any reef, a wave slows and steepens just where the water gets shallower" (seed: Int) {
+  seabed = Reef.generate(seed)
+  var wave = Wave.new(1.6), shoaling_ticks = 0
+  while not wave.strips[170].is_broken() {
+    before = copy wave.strips[170]
+    wave.advance(seabed, 0.2)
+    after = copy wave.strips[170]
+    if (after.depth - before.depth).abs() < 1e-6 or before.y == start_y { continue }
+
+    var next = copy wave
+    next.advance(seabed, 0.2)
+    is_shoaling = after.depth < before.depth
+    expect (next.strips[170].y - after.y < after.y - before.y) == is_shoaling
+    expect (after.steepness() > before.steepness()) == is_shoaling
+    if is_shoaling { shoaling_ticks += 1 }
+  }
+
+  expect shoaling_ticks > 100
+}
+
+test "a wave is as tall as its swell in the open sea, and twice that in a sixteenth of the depth" {
+  expect height_in(1.5, 6.5) == 1.5 and height_in(1.5, 6.5 / 16.0) == 3.0
+}
+
+test "a broken wave stays broken in deep water, turns white in 0.8 s, and dies away" {
+  seabed = reef.shaped_reef((_, y) => if 10.0 <= y <= 20.0 { 2.0 } else { 6.0 })
+  var wave = broken_at(9.0, 1.6, seabed)
+  for tick in 1..500 {
+    height = wave.strips[9].height
+    wave.advance(seabed, 0.0)
+    expect wave.strips[9].is_broken() and wave.strips[9].height < height
+    expect wave.strips[9].is_white_water() == (tick >= 20)
+  }
+
+  expect wave.strips[9].depth == 6.0 and wave.strips[9].height < 0.1
+}
+
 test "a bigger wave breaks further out" { expect break_y(2.0, 0.0) < break_y(1.2, 0.0) - 15.0 }
 
 test "half a meter of tide moves the break to where the seabed is half a meter higher" {
@@ -63,4 +100,12 @@ test "the gap to the edge is counted from either side of it" {
     broken_at(105.0, 1.5, reef.shaped_reef((x, _) => if 100.0 <= x <= 110.0 { 0.0 } else { 9.0 }))
   expect [90, 99, 100, 103, 111, 300].map(strip => wave.gap_to_edge(strip) else -1)
     == [9, 0, 0, 3, 0, 189]
+}
+
+test "between two strips, a crest is blended, and is broken if the nearer one is" {
+  var wave = Wave.new(1.5)
+  wave.strips[7] = Crest { y: 10.0, depth: 2.0, height: 1.0, broken_for: 0.5 }
+  wave.strips[8] = Crest { y: 14.0, depth: 3.0, height: 2.0 }
+  expect wave.crest_at(7.25) == Crest { y: 11.0, depth: 2.25, height: 1.25, broken_for: 0.5 }
+  expect wave.crest_at(7.75) == Crest { y: 13.0, depth: 2.75, height: 1.75 }
 }
