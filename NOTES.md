@@ -20,6 +20,7 @@
 - A turn needs some pace, and scores nothing in white water or before any of the wave has broken.
   Wiggling earns nothing: a top or bottom turn needs 30% of the face since the last one, and a
   cutback needs 4 m since the last cutback.
+- Drag slows a board that's level or climbing, but never outweighs a drop, even in white water.
 - It's safe to be low under a falling lip, but not high beside it. You can't kick out in white water.
 - A ride is also completed when you run out of pace, leave the side of the reef or near the beach.
 - After a ride you're towed back to where you began. That takes 5 seconds, or 9 after a wipeout.

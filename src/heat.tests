@@ -1,3 +1,5 @@
+import random
+
 // Paddles for every wave that comes near, and back to the lineup after each, until one is caught.
 pub fn heat_with_ride(seed: Int = 1) -> Heat {
   var heat = Heat.new(seed)
@@ -114,4 +116,39 @@ test "whatever is pressed, the surfer stays on the reef and the total never fall
     expect -15.0 < x < 315.0 and 0.0 < y < 310.0
     expect heat.card.total() >= total
   }
+}
+
+// Moves a ride on by a tick, and says whether it gained pace if it dropped, and lost pace if not.
+fn trades_height_for_pace(edit heat: Heat) -> Bool {
+  before = current_ride(heat) else return true
+  heat.advance()
+  after = current_ride(heat) else return true
+  if after.lift < before.lift { after.pace > before.pace } else { after.pace < before.pace }
+}
+
+test "on every tick of an erratic ride, dropping gains pace and nothing else does" (seed: Int) {
+  var heat = heat_with_ride(), rng = random.new(seed)
+  while current_ride(heat) is some(ride) {
+    if ride.lift < 0.2 { heat.press(:up) }
+    if ride.lift > 0.8 { heat.press(:down) }
+    if rng.chance(0.04) {
+      heat.press(rng.choice(Arrow.all) else panic("there are arrows"))
+    }
+
+    expect current_ride(heat) is some(steered) and steered.pace <= ride.pace
+    expect trades_height_for_pace(edit heat)
+  }
+}
+
+// Drag used to outweigh the drop in the last tick before a bottom turn, and in white water.
+test "dropping gains pace all through a pumped ride, even one that ends in a closeout" {
+  var heat = heat_with_ride(seed: 6), ticks = 0
+  while current_ride(heat) is some(ride) {
+    if ride.lift < 0.2 { heat.press(:up) }
+    if ride.lift > 0.8 { heat.press(:down) }
+    expect trades_height_for_pace(edit heat)
+    ticks += 1
+  }
+
+  expect ticks > 250 and heat.surfer is :towed(tow) and tow.ending is :wiped_out
 }

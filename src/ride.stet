@@ -26,6 +26,9 @@ const run_between_cutbacks = 4.0
 // The share of its pace that the board keeps through a cutback.
 const pace_after_cutback = 0.92
 
+// Drag takes at most this share of what a drop pays, so that dropping always gains pace.
+const most_drag_on_drop = 0.99
+
 // How many seconds of white water the surfer can stand.
 const foam_endurance = 1.0
 
@@ -151,7 +154,10 @@ fn pace_after(pace: F64, from_lift: F64, to_lift: F64, crest: Crest) -> F64 {
   // The board bogs down in the trough, along the very top, on the shoulder and in white water.
   is_off_face = to_lift == from_lift and (to_lift == 0.0 or to_lift == 1.0)
   drag = 0.13 + 0.1 * (1.0 - power) + if is_off_face or crest.is_white_water() { 0.35 } else { 0.0 }
-  max(pace * pace * (1.0 - drag * tick_seconds) + traded * full_drop, 0.0).sqrt()
+  gained = traded * full_drop
+  dragged = pace * pace * drag * tick_seconds
+  lost = if to_lift < from_lift { min(dragged, most_drag_on_drop * gained) } else { dragged }
+  max(pace * pace + gained - lost, 0.0).sqrt()
 }
 
 // One tick of moving towards `target`, at `rate` a second.

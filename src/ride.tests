@@ -52,6 +52,11 @@ test "dropping gains pace and climbing costs it, on any face and at any pace" {
   }
 }
 
+test "a drop gains pace however slight it is, even fast through low white water" {
+  crest = Crest { y: 0.0, depth: 1.1, height: 0.6, broken_for: each(none, some(3.0)) }
+  expect pace_after(10.0, 0.5, 0.5 - each(0.0001, 0.037), crest) > 10.0
+}
+
 test "pumping builds pace on a steep face, and can't keep it on a flat one" {
   var steep = Ride.new(110.0, true), flat = Ride.new(110.0, true)
   expect run(edit steep, wave_with_edge(), pumps: true) is none and steep.pace > 6.0
