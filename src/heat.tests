@@ -122,7 +122,13 @@ test "whatever is pressed, the surfer stays on the reef and the total never fall
 fn trades_height_for_pace(edit heat: Heat) -> Bool {
   before = current_ride(heat) else return true
   heat.advance()
-  after = current_ride(heat) else return true
+  :riding(number, after) = heat.surfer else return true
+
+  // The proof of this rule has wider limits than these, so it covers real rides.
+  crest = heat.sea.wave(number).crest_at(before.x)
+  expect 0.5 < before.pace < 15.0 and 0.0 <= before.lift <= 1.0
+  expect 0.0 < crest.height < 4.0 and 0.1 < crest.depth < 7.0
+
   if after.lift < before.lift { after.pace > before.pace } else { after.pace < before.pace }
 }
 

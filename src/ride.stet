@@ -84,6 +84,14 @@ pub fn Ride.steer(edit self, arrow: Arrow, on: Wave) {
       and @turns == old @turns + [added]
       and on.gap_to_edge(wave.strip_at(old @x)) == some(added.gap))
 
+  // Steering alone moves the surfer nowhere and gains them no pace, and turning round costs some.
+  claim identical(@x, old @x) and identical(@lift, old @lift) and identical(@balance, old @balance)
+  claim if @is_going_right == old @is_going_right {
+    identical(@pace, old @pace)
+  } else if 0.1 <= old @pace <= 50.0 {
+    @pace < old @pace
+  }
+
   crest = on.crest_at(@x)
   has_control = @pace >= pace_to_score and not crest.is_white_water()
   gap = on.gap_to_edge(wave.strip_at(@x))
@@ -122,9 +130,20 @@ fn Ride.head(edit self, is_right: Bool) -> Turn? {
   if run >= run_between_cutbacks { :cutback } else { none }
 }
 
+// The claims about pace need limits, for the sake of rounding. These are far beyond any real ride.
+spec fn is_within_limits(pace: F64, crest: Crest) -> Bool {
+  0.1 <= pace <= 50.0 and 0.0 <= crest.height <= 10.0 and 0.01 <= crest.depth <= 10.0
+}
+
 // Moves on by a tick, and says if that ends the ride.
 pub fn Ride.advance(edit self, on: Wave) -> Ending? {
   claim @turns == old @turns
+
+  // Any drop of a millionth of the face gains pace, and a climb or a level run loses it.
+  claim if is_within_limits(old @pace, on.crest_at(old @x)) and 0.0 <= old @lift <= 1.0 {
+    (if old @lift - @lift >= 1e-6 { @pace > old @pace })
+      and (if @lift >= old @lift { @pace < old @pace })
+  }
 
   crest = on.crest_at(@x)
   @seconds_since_turn += tick_seconds
@@ -147,6 +166,11 @@ pub fn Ride.advance(edit self, on: Wave) -> Ending? {
 // All pace comes from height. A drop pays in full, and a climb is cheaper where the face is steep,
 // since the water there is rising. So pumping up and down gains pace, but only near the break.
 fn pace_after(pace: F64, from_lift: F64, to_lift: F64, crest: Crest) -> F64 {
+  spec is_covered =
+    is_within_limits(pace, crest) and 0.0 <= from_lift <= 1.0 and 0.0 <= to_lift <= 1.0
+  claim if is_covered and from_lift - to_lift >= 1e-6 { result > pace }
+  claim if is_covered and to_lift >= from_lift { result < pace }
+
   power = power_of(crest)
   full_drop = 16.0 + 17.0 * crest.height
   traded = (from_lift - to_lift) * if to_lift > from_lift { 1.0 - 0.62 * power } else { 1.0 }

@@ -57,6 +57,24 @@ test "a drop gains pace however slight it is, even fast through low white water"
   expect pace_after(10.0, 0.5, 0.5 - each(0.0001, 0.037), crest) > 10.0
 }
 
+test "a cutback keeps 92% of the pace, and takes the board back along the wave" {
+  on = wave_with_edge()
+  var ride = riding_at(120.0, 0.9, false)
+  ride.steer(:left, on)
+  expect ride.pace.is_near(6.44, 1e-9)
+
+  for _ in 0..25 { _ = ride.advance(on) }
+  expect ride.swing == -1.0 and ride.x < 118.0
+}
+
+test "a board that's held along the lip or in the trough bogs down" {
+  on = wave_with_edge()
+  lift = each(0.0, 1.0)
+  var ride = riding_at(120.0, lift, is_climbing: lift == 1.0)
+  for _ in 0..25 { _ = ride.advance(on) }
+  expect ride.lift == lift and 5.4 < ride.pace < 5.6
+}
+
 test "pumping builds pace on a steep face, and can't keep it on a flat one" {
   var steep = Ride.new(110.0, true), flat = Ride.new(110.0, true)
   expect run(edit steep, wave_with_edge(), pumps: true) is none and steep.pace > 6.0
