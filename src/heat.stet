@@ -1,7 +1,7 @@
 // One session: the sea, the surfer, the clock and the scorecard.
 import ./curves { mix, smooth_ramp }
 import ./paddler { Arrow, Paddler }
-import ./ride { Ending, Ride }
+import ./ride { Ending, Ride, worth }
 import ./scoring { Scorecard }
 import ./sea { Sea }
 import ./timing { tick_seconds, ticks_per_second }
@@ -42,7 +42,7 @@ spec fn is_card_right(before: Heat, after: Heat) -> Bool {
         == if tow.ending is :wiped_out {
           before.card.rides
         } else {
-          before.card.rides + [ride.score()]
+          before.card.rides + [worth(ride.turns)]
         }
   } else {
     after.card.rides == before.card.rides

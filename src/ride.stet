@@ -63,10 +63,21 @@ pub type Ride {
 }
 
 pub fn Ride.new(x: F64, is_going_right: Bool) -> Ride {
+  claim result.turns.is_empty()
+
   Ride { x, is_going_right, x_at_last_cutback: x }
 }
 
-pub fn Ride.score(self) -> Size { @turns.sum(scored => scored.points()) }
+// What these turns are worth: each loses a 25th of its full points for every meter from the edge.
+pub spec fn worth(turns: [ScoredTurn]) -> Int {
+  turns.sum(scored => scored.turn.full_points * max(25 - scored.gap, 0) / 25)
+}
+
+pub fn Ride.score(self) -> Size {
+  claim result == worth(@turns)
+
+  @turns.sum(scored => scored.points())
+}
 
 pub fn Ride.direction(self) -> F64 {
   if @is_going_right { 1.0 } else { -1.0 }
@@ -83,6 +94,8 @@ pub fn Ride.steer(edit self, arrow: Arrow, on: Wave) {
     or (@turns.last() is some(added)
       and @turns == old @turns + [added]
       and on.gap_to_edge(wave.strip_at(old @x)) == some(added.gap))
+
+  claim @score() >= (old self).score()
 
   // Steering alone moves the surfer nowhere and gains them no pace, and turning round costs some.
   claim identical(@x, old @x) and identical(@lift, old @lift) and identical(@balance, old @balance)

@@ -105,6 +105,20 @@ test "a ride's score adds up its turns" {
   expect ride.score() == 24 + 80
 }
 
+test "every turn of a long ride counts in full, whatever its kind and however often it's made" {
+  turns: List<ScoredTurn> = [
+    ScoredTurn { turn: :bottom_turn, gap: 5 },
+    ScoredTurn { turn: :top_turn, gap: 25 },
+    ScoredTurn { turn: :off_the_lip, gap: 1 },
+    ScoredTurn { turn: :cutback, gap: 0 },
+    ScoredTurn { turn: :top_turn, gap: 12 },
+  ]
+
+  laps = each(0, 1, 100)
+  ride = Ride { ..Ride.new(0.0, true), turns: List.filled_by(5 * laps, i => turns[i % 5]) }
+  expect ride.score() == laps * (24 + 0 + 76 + 100 + 26)
+}
+
 test "holding a key or wiggling the board earns one turn at most" {
   expect turns_after(riding_at(106.0, 0.2, false), [:up, :up, :down, :up, :down, :up]).size == 1
   expect turns_after(riding_at(106.0, 0.5, true), [:left, :left, :right, :left, :right]).size == 1
