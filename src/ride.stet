@@ -84,9 +84,40 @@ pub fn Ride.direction(self) -> F64 {
 }
 
 // How hard a face pushes, from 0 on a flat shoulder to 1 beside the break.
-pub fn power_of(crest: Crest) -> F64 { ramp(0.5, 0.9, crest.steepness()) }
+pub fn power_of(crest: Crest) -> F64 {
+  claim if 0.0 <= crest.steepness() <= 0.85 { result < 0.9 }
+  claim if 0.87 <= crest.steepness() <= 10.0 { result > 0.9 }
+
+  ramp(0.5, 0.9, crest.steepness())
+}
 
 pub fn Ride.can_kick_out(self, on: Wave) -> Bool { not on.crest_at(@x).is_white_water() }
+
+// Whether the board already points the way of this arrow.
+pub spec fn Ride.is_pointing(self, arrow: Arrow) -> Bool {
+  match arrow {
+    :up => @is_climbing
+    :down => not @is_climbing
+    :left => not @is_going_right
+    :right => @is_going_right
+  }
+}
+
+// The turn that this arrow makes, if it's one that can score.
+pub spec fn Ride.turn_for(self, arrow: Arrow, crest: Crest) -> Turn? {
+  if @is_pointing(arrow) or crest.is_white_water() or not @pace >= 3.5 { return none }
+  match arrow {
+    :up => if @lift <= 0.35 and @lift_at_last_turn - @lift >= 0.3 { :bottom_turn } else { none }
+    :down => if @lift < 0.6 or @lift - @lift_at_last_turn < 0.3 {
+      none
+    } else if @lift >= 0.85 and power_of(crest) > 0.9 {
+      :off_the_lip
+    } else {
+      :top_turn
+    }
+    :left | :right => if (@x - @x_at_last_cutback) * @direction() >= 4.0 { :cutback } else { none }
+  }
+}
 
 // Points the board. If that makes a turn, it's scored by the gap to the edge at this instant.
 pub fn Ride.steer(edit self, arrow: Arrow, on: Wave) {
@@ -96,6 +127,28 @@ pub fn Ride.steer(edit self, arrow: Arrow, on: Wave) {
       and on.gap_to_edge(wave.strip_at(old @x)) == some(added.gap))
 
   claim @score() >= (old self).score()
+
+  // Every turn that's made is recorded, provided that the wave has an edge, and nothing else is.
+  claim if (old self).turn_for(arrow, on.crest_at(old @x)) is some(turn)
+      and on.gap_to_edge(wave.strip_at(old @x)) is not none {
+    @turns.size == old @turns.size + 1 and @turns[old @turns.size].turn == turn
+  } else {
+    @turns == old @turns
+  }
+
+  // The board obeys, and holding a key does nothing more than pressing it.
+  claim @is_pointing(arrow)
+  claim if (old self).is_pointing(arrow) { identical(self, old self) }
+
+  // The next turn of the same sort is measured from here, even if this one didn't score.
+  claim identical(
+    @lift_at_last_turn,
+    if @is_climbing == old @is_climbing { old @lift_at_last_turn } else { @lift },
+  )
+  claim identical(
+    @x_at_last_cutback,
+    if @is_going_right == old @is_going_right { old @x_at_last_cutback } else { @x },
+  )
 
   // Steering alone moves the surfer nowhere and gains them no pace, and turning round costs some.
   claim identical(@x, old @x) and identical(@lift, old @lift) and identical(@balance, old @balance)
@@ -151,6 +204,11 @@ spec fn is_within_limits(pace: F64, crest: Crest) -> Bool {
 // Moves on by a tick, and says if that ends the ride.
 pub fn Ride.advance(edit self, on: Wave) -> Ending? {
   claim @turns == old @turns
+
+  // Only the player turns the board.
+  claim @is_going_right == old @is_going_right and @is_climbing == old @is_climbing
+  claim identical(@lift_at_last_turn, old @lift_at_last_turn)
+    and identical(@x_at_last_cutback, old @x_at_last_cutback)
 
   // Any drop of a millionth of the face gains pace, and a climb or a level run loses it.
   claim if is_within_limits(old @pace, on.crest_at(old @x)) and 0.0 <= old @lift <= 1.0 {

@@ -98,6 +98,46 @@ test "a turn is named by where it is on the face, and scored by its gap to the e
     == [ScoredTurn { turn: :cutback, gap: 39 }]
 }
 
+// The turn that an arrow makes at this height, after a run from the last turn's height.
+fn turn_between(from_lift: F64, lift: F64, arrow: Arrow) -> Turn? {
+  ride = Ride { ..riding_at(106.0, lift, arrow == :down), lift_at_last_turn: from_lift }
+  turns_after(ride, [arrow]).first()?.turn
+}
+
+test turn_between {
+  0.9, 0.35, :up   => :bottom_turn
+  0.9, 0.36, :up   => none
+  0.51, 0.2, :up   => :bottom_turn
+  0.49, 0.2, :up   => none
+  0.1, 0.59, :down => none
+  0.1, 0.6, :down  => :top_turn
+  0.1, 0.84, :down => :top_turn
+  0.1, 0.85, :down => :off_the_lip
+  0.39, 0.7, :down => :top_turn
+  0.41, 0.7, :down => none
+  0.61, 0.9, :down => none
+}
+
+test "a turn at the top is off the lip only where the face is about to fall" {
+  (depth, turn) = each((2.8, Turn.off_the_lip), (3.0, Turn.top_turn), (6.0, Turn.top_turn))
+  var ride = riding_at(106.0, 0.95, true)
+  ride.steer(:down, wave_with_edge(depth))
+  expect ride.turns == [ScoredTurn { turn, gap: 5 }]
+}
+
+test "a cutback needs 4 m since the last, going either way" {
+  (run, count) = each((3.9, 0), (4.0, 1), (-4.0, 0))
+  right = Ride { ..Ride.new(110.0 - run, true), x: 110.0, pace: 7.0 }
+  left = Ride { ..Ride.new(110.0 + run, false), x: 110.0, pace: 7.0 }
+  expect turns_after(right, [:left]).size == count and turns_after(left, [:right]).size == count
+}
+
+test "nothing scores before any of the wave has broken" {
+  var ride = riding_at(106.0, 0.2, false)
+  ride.steer(each(:up, :left), Wave.new(1.6))
+  expect ride.turns.is_empty()
+}
+
 test "a ride's score adds up its turns" {
   var ride = riding_at(106.0, 0.2, false)
   ride.steer(:up, wave_with_edge())
