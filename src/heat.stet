@@ -49,6 +49,22 @@ spec fn is_card_right(before: Heat, after: Heat) -> Bool {
   }
 }
 
+// These are for claims, which can't make a call that edits.
+fn steered(take ride: Ride, arrow: Arrow, on: Wave) -> Ride {
+  ride.steer(arrow, on)
+  ride
+}
+
+fn ridden(take ride: Ride, on: Wave) -> (Ride, Ending?) {
+  ending = ride.advance(on)
+  (ride, ending)
+}
+
+fn a_tick_later(take sea: Sea) -> Sea {
+  sea.advance()
+  sea
+}
+
 pub fn Heat.new(seed: Int) -> Heat {
   claim result.card.rides.is_empty()
 
@@ -84,6 +100,16 @@ fn position_on(on: Wave, ride: Ride) -> (F64, F64) {
 
 pub fn Heat.press(edit self, arrow: Arrow) {
   claim is_card_right(old self, self)
+  claim identical(@sea, old @sea) and @ticks_left == old @ticks_left
+
+  // A ride is steered on the wave that it caught, so that's the edge which its turns are scored by.
+  claim if old @surfer is :riding(number, before) {
+    @surfer is :riding(same, after)
+      and same == number
+      and identical(after, steered(before, arrow, @sea.wave(number)))
+  } else {
+    @surfer is not :riding(_, _)
+  }
 
   match edit @surfer {
     :paddling(paddler) => paddler.stroke(arrow)
@@ -94,6 +120,15 @@ pub fn Heat.press(edit self, arrow: Arrow) {
 
 pub fn Heat.kick_out(edit self) {
   claim is_card_right(old self, self)
+  claim identical(@sea, old @sea) and @ticks_left == old @ticks_left
+
+  // It always works on a wave, except in white water.
+  claim if old @surfer is :riding(number, ride)
+      and not @sea.wave(number).crest_at(ride.x).is_white_water() {
+    @surfer is :towed(tow) and tow.ending is :kicked_out
+  } else {
+    identical(self, old self)
+  }
 
   if @surfer is :riding(number, ride) and ride.can_kick_out(@sea.wave(number)) {
     @end_ride(:kicked_out, ride.score())
@@ -103,6 +138,27 @@ pub fn Heat.kick_out(edit self) {
 pub fn Heat.advance(edit self) {
   claim is_card_right(old self, self)
   claim if (old self).is_over() { identical(self, old self) }
+
+  // The sea and the clock go their own way, whatever the surfer does.
+  claim (old self).is_over()
+    or (identical(@sea, a_tick_later(old @sea)) and @ticks_left == max(old @ticks_left - 1, 0))
+
+  // A ride stays on its wave, and is never cut short, even by the horn.
+  claim if old @surfer is :riding(number, before) {
+    (after, ending) = ridden(before, @sea.wave(number))
+    match @surfer {
+      :riding(same, ride) => ending is none and same == number and identical(ride, after)
+      :towed(tow) => ending == some(tow.ending)
+      :paddling(_) => false
+    }
+  }
+
+  // A ride starts from paddling, with no points, and sets off away from the peak.
+  claim if old @surfer is not :riding(_, _) and @surfer is :riding(_, ride) {
+    old @surfer is :paddling(_)
+      and ride.turns.is_empty()
+      and ride.is_going_right == (ride.x >= @sea.seabed.peak.0)
+  }
 
   if @is_over() { return }
   @ticks_left = max(@ticks_left - 1, 0)

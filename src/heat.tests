@@ -1,8 +1,10 @@
 import random
 
 // Paddles for every wave that comes near, and back to the lineup after each, until one is caught.
-pub fn heat_with_ride(seed: Int = 1) -> Heat {
+// The surfer starts `along` meters to the right of the lineup.
+pub fn heat_with_ride(seed: Int = 1, along: F64 = 0.0) -> Heat {
   var heat = Heat.new(seed)
+  if edit heat.surfer is :paddling(paddler) { paddler.x += along }
   while heat.surfer is :paddling(paddler) {
     number = heat.sea.next_wave_at(paddler.x, paddler.y) else panic("no wave is coming")
     if paddler.y - heat.sea.wave(number).crest_at(paddler.x).y < 12.0 {
@@ -63,6 +65,23 @@ test "a ride heads away from the peak" {
     and ride.x > heat.sea.seabed.peak.0
 }
 
+test "a ride that's caught on the left of the peak goes left, along the open face" {
+  var heat = heat_with_ride(along: -10.0)
+  (peak_x, _) = heat.sea.seabed.peak
+  expect current_ride(heat) is some(ride) and not ride.is_going_right and ride.x == peak_x - 5.0
+
+  pump_for(edit heat, 150)
+  expect current_ride(heat) is some(ride) and ride.x < peak_x - 25.0 and ride.score() > 0
+}
+
+test "the surfer stands up on the wave that they paddled for, within its face" {
+  heat = heat_with_ride(each(1, 2, 6))
+  (x, y) = heat.position()
+  expect heat.surfer is :riding(number, _)
+    and heat.sea.next_wave_at(x, y) == some(number)
+    and 0.0 < y - heat.sea.wave(number).crest_at(x).y < 1.0
+}
+
 test "a ride counts once it's completed, and only once" {
   var heat = heat_with_ride()
   pump_for(edit heat, 200)
@@ -97,6 +116,10 @@ test "a ride that's under way at the horn is finished, and counts" {
 
   heat.kick_out()
   expect heat.is_over() and heat.card.total() > 0
+
+  ticks = heat.sea.ticks
+  heat.advance()
+  expect heat.sea.ticks == ticks
 }
 
 type Move = press(Arrow) | kick_out | wait(u8)

@@ -210,6 +210,14 @@ pub fn Ride.advance(edit self, on: Wave) -> Ending? {
   claim identical(@lift_at_last_turn, old @lift_at_last_turn)
     and identical(@x_at_last_cutback, old @x_at_last_cutback)
 
+  // Nobody falls on an unbroken face, and nobody gets to keep their points by being in white water.
+  claim (result == some(:wiped_out)) == (@balance <= 0.0)
+  claim if 0.0 < old @balance <= 1.0 and not on.crest_at(old @x).is_broken() {
+    result != some(:wiped_out)
+  }
+
+  claim if on.crest_at(old @x).is_white_water() { result is none | some(:wiped_out) }
+
   // Any drop of a millionth of the face gains pace, and a climb or a level run loses it.
   claim if is_within_limits(old @pace, on.crest_at(old @x)) and 0.0 <= old @lift <= 1.0 {
     (if old @lift - @lift >= 1e-6 { @pace > old @pace })

@@ -177,6 +177,13 @@ test "a second of white water is a wipeout, and a moment of it isn't" {
   expect run(edit shallow, wave_with_edge(), pumps: true) is none and shallow.balance == 1.0
 }
 
+test "a wipeout takes 25 ticks of white water" {
+  on = wave_with_edge()
+  var ride = riding_at(50.0, 0.5, false), ticks = 1
+  while ride.advance(on) is none { ticks += 1 }
+  expect ticks == 25 and ride.balance == 0.0
+}
+
 test "under a falling lip, it's safe to be low but not high" {
   on = wave_with_edge(age: 0)
   var low = riding_at(90.0, 0.3, false), high = riding_at(90.0, 0.95, true)
