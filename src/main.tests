@@ -2,6 +2,9 @@
 import sockets { FakeSignals }
 import system { FakeEnv, FakeLog, FakeStdin, FakeStdout }
 import unix { FakeTerminal }
+import ./coach
+import ./heat { Heat, current_ride }
+import ./timing { tick_time }
 
 with Env = FakeEnv.new(),
   Log = FakeLog.new(),
@@ -47,4 +50,50 @@ test "a number chooses the reef" {
 test "a reef that isn't a number in range is refused" {
   Env.arguments = [each("pipeline", "-1", "4294967296")]
   expect main() == 2
+}
+
+// Makes a move, and returns the key for it. A ride is pumped until it's worth `target`.
+fn make_move(edit heat: Heat, target: Int) -> Str {
+  if current_ride(heat) is some(ride) and ride.score() >= target {
+    heat.kick_out()
+    return " "
+  }
+
+  lift = current_ride(heat)?.lift else 0.5
+  advice = coach.advice(heat)
+  if lift > 0.7 or advice is :move_in | :paddle {
+    heat.press(:down)
+    return "s"
+  }
+
+  if lift < 0.3 or advice is :move_out {
+    heat.press(:up)
+    return "w"
+  }
+
+  ""
+}
+
+test "the total of the best two rides is printed on the way out, without the ride under way" {
+  run_as_written()
+  set_time_limit(120s)
+  Env.arguments = ["2"]
+  (Terminal.columns, Terminal.rows) = (8, 4)
+
+  // A heat is played here, and its keys are typed into the program between the same ticks.
+  var heat = Heat.new(2), now = 1s + tick_time / 2
+  Stdin.after(1s, " ")
+  targets = [60, 1, 120, 999]
+  while heat.card.rides.size < 3 or (current_ride(heat)?.score() else 0) < 60 {
+    if heat.is_over() { panic("the heat ended first") }
+    key = make_move(edit heat, targets[heat.card.rides.size])
+    if key != "" { Stdin.after(now, key) }
+    for _ in 0..4 { heat.advance() }
+    now += tick_time * 4
+  }
+
+  Stdin.after(now, "q")
+  [second, worst, best] = heat.card.rides else panic("there are three rides")
+  expect 0 < worst < second < best
+  expect main() == 0 and Stdout.out.ends_with("Reef 2: {best + second} points\n")
 }
