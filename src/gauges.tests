@@ -1,4 +1,7 @@
-import ./heat { current_ride, heat_with_ride, pump_for }
+import ./heat {
+  current_ride, heat_with_ride, heat_with_wipeout, pump_for, with_rides, with_ticks_left,
+}
+import ./reef
 
 fn lines_for(heat: Heat) -> List<Text> {
   var frame = Frame.new((80, 3))
@@ -32,4 +35,62 @@ test "a ride's points are shown as they grow, and join the total when it's compl
   heat.kick_out()
   expect lines_for(heat)[0].contains("Total {score} = {score} + 0")
   expect lines_for(heat)[1] == " Kicked out: {score} points on the card."
+}
+
+test "the total is shown with the two rides that make it" {
+  expect lines_for(with_rides(Heat.new(2), [70, 5, 300]))[0].contains("Total 370 = 300 + 70 ")
+}
+
+test "the clock rounds up, so that it reads 0:00 only at the horn" {
+  (ticks, shown) = each((0, " 0:00 "), (1, " 0:01 "), (25, " 0:01 "), (1501, " 1:01 "))
+  expect lines_for(with_ticks_left(Heat.new(2), ticks))[0].starts_with(shown)
+}
+
+// The number that follows `label` on a line.
+fn number_after(label: Str, line: Str) -> F64 {
+  line.cut_text(label).1?.words().first()?.to_float() else panic("there's no {label} in {line}")
+}
+
+test "the tide, the depth and the waves to come are shown as they are" {
+  var heat = Heat.new(each(0..6))
+  for _ in 0..8 {
+    tide = heat.sea.tide()
+    (x, y) = heat.position()
+    next = heat.sea.next_wave_at(x, y) else panic("no wave is coming")
+    lines = lines_for(heat)
+    expect number_after("Tide", lines[0]).is_near(tide, 0.051)
+    expect number_after("Depth", lines[1]).is_near(heat.sea.seabed.depth(x, y) + tide, 0.051)
+    expect number_after("Next", lines[1]).is_near(heat.sea.wave(next).swell, 0.051)
+    expect if heat.sea.waves.get(next + 1) is some(after) {
+      number_after("Then", lines[1]).is_near(after.swell, 0.051)
+    } else {
+      lines[1].contains("Then ?")
+    }
+
+    heat.advance()
+    expect lines[0].contains(if heat.sea.tide() > tide { " m rising" } else { " m falling" })
+    for _ in 0..100 { heat.advance() }
+  }
+}
+
+test "the gap to the break is shown, with the side of it that the surfer is on" {
+  // This has broken from x = 100 to 110.
+  seabed = reef.shaped_reef((x, _) => if 100.0 <= x <= 110.0 { 0.0 } else { 9.0 })
+  on = wave.broken_at(105.0, 1.5, seabed)
+  (x, shown) = each(
+    (90.0, " 9 m ahead of the break"),
+    (103.0, " 3 m behind the break"),
+    (110.4, " 0 m behind the break"),
+    (110.6, " 0 m ahead of the break"),
+  )
+  var frame = Frame.new((80, 1))
+  riding_readings(edit frame, Ride.new(x, true), on)
+  expect frame.text().lines()[0] == "Ride 0      Pace ██······   Balance ████████  {shown}"
+}
+
+test "a wipeout's points are shown as lost, and stay out of the total" {
+  heat = heat_with_wipeout()
+  :towed(tow) = heat.surfer else panic("the ride is over")
+  expect tow.ride_score > 0 and lines_for(heat)[0].contains("Total 0 = 0 + 0")
+  expect lines_for(heat)[1] == " WIPEOUT: {tow.ride_score} points lost."
 }

@@ -37,6 +37,20 @@ pub fn pump_for(edit heat: Heat, ticks: Int) {
 
 pub fn with_ticks_left(take heat: Heat, ticks_left: Size) -> Heat { Heat { ..heat, ticks_left } }
 
+pub fn with_rides(take heat: Heat, rides: [Size]) -> Heat {
+  for ride in rides { heat.card.add(ride) }
+  heat
+}
+
+// Pumps along a wave for a while, and then turns back into its white water until the ride is lost.
+pub fn heat_with_wipeout() -> Heat {
+  var heat = heat_with_ride()
+  pump_for(edit heat, 150)
+  heat.press(:left)
+  while current_ride(heat) is not none { pump_for(edit heat, 1) }
+  heat
+}
+
 fn ticks_until_paddling(edit heat: Heat) -> Int {
   var ticks = 0
   while heat.surfer is not :paddling(_) {
