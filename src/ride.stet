@@ -218,6 +218,21 @@ pub fn Ride.advance(edit self, on: Wave) -> Ending? {
 
   claim if on.crest_at(old @x).is_white_water() { result is none | some(:wiped_out) }
 
+  // A ride is completed just when the surfer is clear of the break, and is near the beach, out of
+  // pace or off the reef.
+  claim if result != some(:wiped_out) {
+    crest = on.crest_at(old @x)
+    if crest.is_white_water() or (crest.is_broken() and @lift > 0.85) {
+      result is none
+    } else if crest.y >= 245.0 {
+      result is some(:rode_in)
+    } else if @pace < 1.8 or not 0.0 < @x < 300.0 {
+      result is some(:left_behind)
+    } else {
+      result is none
+    }
+  }
+
   // Any drop of a millionth of the face gains pace, and a climb or a level run loses it.
   claim if is_within_limits(old @pace, on.crest_at(old @x)) and 0.0 <= old @lift <= 1.0 {
     (if old @lift - @lift >= 1e-6 { @pace > old @pace })

@@ -191,6 +191,31 @@ test "under a falling lip, it's safe to be low but not high" {
   expect high.advance(on) is none and high.balance < 1.0
 }
 
+test "the board covers ground at its pace" {
+  var ride = Ride { ..riding_at(120.0, 0.5, false), pace: each(3.0, 9.0) }
+  expect ride.advance(wave_with_edge()) is none
+  expect (ride.x - 120.0).is_near(ride.pace / 25.0, 1e-9)
+}
+
+test "white water slows a climb more than an open face does" {
+  open = Crest { y: 0.0, depth: 2.0, height: 1.5, broken_for: 0.0 }
+  foam = Crest { ..open, broken_for: 1.0 }
+  expect pace_after(7.0, 0.5, 0.53, foam) < pace_after(7.0, 0.5, 0.53, open) - 0.04
+}
+
+test "the drop from the takeoff earns a bottom turn" {
+  on = wave_with_edge()
+  var ride = Ride.new(103.0, true)
+  while ride.lift > 0.3 { expect ride.advance(on) is none }
+  ride.steer(:up, on)
+  expect ride.turns.map(scored => scored.turn) == [:bottom_turn]
+}
+
+test "riding off the left end of the reef completes the ride" {
+  var ride = Ride { ..Ride.new(3.0, false), pace: 7.0 }
+  expect run(edit ride, Wave.new(1.6), pumps: true) == some(:left_behind) and -1.0 < ride.x <= 0.0
+}
+
 test "riding off the end of the reef completes the ride" {
   var ride = riding_at(295.0, 0.5, false)
   expect run(edit ride, wave_with_edge(), pumps: true) == some(:left_behind) and ride.x < 301.0
