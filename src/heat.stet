@@ -180,6 +180,18 @@ pub fn Heat.advance(edit self) {
 
 // Moves the paddler on by a tick. Returns the number of the wave that they catch, if they do.
 fn paddle(edit paddler: Paddler, sea: Sea) -> Int? {
+  // A wave is caught just when it's steep, unbroken and close behind a board that's up to speed.
+  claim if sea.next_wave_at(old paddler.x, old paddler.y) is some(number) {
+    crest = sea.wave(number).crest_at(paddler.x)
+    is_caught = not crest.is_broken()
+      and crest.steepness() >= 0.72
+      and 0.0 <= paddler.y - crest.y <= 5.0
+      and paddler.y_speed >= 0.55 * wave.speed_in(crest.depth)
+    if is_caught { result == some(number) } else { result is none }
+  } else {
+    result is none
+  }
+
   next = sea.next_wave_at(paddler.x, paddler.y)
   paddler.advance(next.map(number => sea.wave(number).crest_at(paddler.x)))
   number = try next

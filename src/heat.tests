@@ -72,6 +72,14 @@ test "a surfer who never paddles catches nothing, and the heat ends after four m
   expect ticks == 240 * 25 and heat.card.total() == 0
 }
 
+test "a surfer who sits inside the break is washed a few meters in by a wave, and nothing worse" {
+  var heat = Heat.new(1)
+  (x, _) = heat.sea.seabed.peak
+  heat.surfer = :paddling(Paddler { x, y: 130.0 })
+  while heat.sea.wave(0).crest_at(x).y < 155.0 { heat.advance() }
+  expect heat.surfer is :paddling(paddler) and paddler.x == x and 133.0 < paddler.y < 140.0
+}
+
 test "a ride heads away from the peak" {
   heat = heat_with_ride()
   expect current_ride(heat) is some(ride)

@@ -34,9 +34,21 @@ test "one stroke moves the board a little, and then it comes to rest" {
   expect 147.0 < paddler.x < 148.5 and paddler.y == 100.0 and paddler.x_speed.abs() < 0.01
 }
 
-test "the surfer can't paddle off the reef" {
-  paddler = after_paddling(each(Arrow.all), 3000)
-  expect 0.0 < paddler.x < reef.width and 0.0 < paddler.y < reef.shore
+test "each arrow paddles its own way, until the surfer is stopped short of the reef's edge" {
+  (arrow, x, y) = each(
+    (Arrow.up, 150.0, 10.0),
+    (Arrow.down, 150.0, 235.0),
+    (Arrow.left, 10.0, 100.0),
+    (Arrow.right, 290.0, 100.0),
+  )
+  paddler = after_paddling(arrow, 3000)
+  expect paddler.x == x and paddler.y == y
+}
+
+test "a lip that's still in the air doesn't push the surfer" {
+  var paddler = Paddler { x: 150.0, y: 100.0 }
+  paddler.advance(Crest { ..steep_crest, broken_for: 0.4 })
+  expect paddler.y == 100.0
 }
 
 test "white water washes the surfer in, and then lets go" {

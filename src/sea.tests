@@ -28,6 +28,12 @@ test "waves come in sets of three or four, with a lull after each" {
   expect gaps.cut_last('|').0.split('|').all(set => set is "ww" | "www")
 }
 
+test "there are sets of both sizes" {
+  var rng = random.new(1), sizes = Set<Int>()
+  for _ in 0..20 { sizes.add(generate_set(edit rng).size) }
+  expect sizes == Set.of([3, 4])
+}
+
 test "every set has a small wave and a big one" (seed: Int) {
   var rng = random.new(seed)
   swells = generate_set(edit rng)
@@ -111,4 +117,15 @@ test "waves keep their order, and are forgotten once they're up the beach" {
 
   next = sea.next_wave_at(150.0, 80.0) else panic("there's always a wave on its way")
   expect sea.wave(next).crest_at(150.0).y <= 80.0 < sea.wave(next - 1).crest_at(150.0).y
+}
+
+// A ride keeps only its wave's number, so the wave mustn't be forgotten under it.
+test "a wave is kept until the last of it is up the beach" {
+  var sea = sea_after(1, 1), last_seen = copy sea.wave(0)
+  while sea.waves.get(0) is some(first) {
+    last_seen = copy first
+    sea.advance()
+  }
+
+  expect last_seen.strips.all(crest => crest.y > reef.shore and crest.height == 0.0)
 }
