@@ -26,7 +26,13 @@ fn play(edit heat: Heat, rides: Size, goes_left: Bool = false) {
       heat.press(:left)
     }
 
-    for _ in 0..8 { heat.advance() }
+    for _ in 0..8 {
+      was_riding = current_ride(heat) is not none
+      heat.advance()
+      if not was_riding and current_ride(heat) is some(ride) {
+        expect ride.is_going_right != goes_left
+      }
+    }
   }
 }
 
@@ -37,6 +43,13 @@ test "following the advice gets two good rides on either arm of any reef" (
   set_time_limit(120s)
   var heat = Heat.new(seed)
   play(edit heat, rides: 2, goes_left: goes_left)
+  expect heat.card.second_best >= 100
+}
+
+test "following the advice gets two good rides on both arms of the first hundred reefs" {
+  set_time_limit(120s)
+  var heat = Heat.new(each(0..100))
+  play(edit heat, rides: 2, goes_left: each(false, true))
   expect heat.card.second_best >= 100
 }
 
