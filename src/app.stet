@@ -18,6 +18,16 @@ pub type App {
   pub readonly track: List<Mark> = [],
   metronome: Metronome = Metronome.new(),
 }
+  // Nothing that happens during a heat, or a pause in it, lowers its total or changes the reef.
+  claim every method {
+    if old @stage is :surfing | :paused {
+      @reef_number == old @reef_number and @heat.card.total() >= (old @heat.card).total()
+    }
+  }
+  // A pause stops everything.
+  claim every method {
+    if old @stage is :paused { identical(@heat, old @heat) }
+  }
 
 pub fn App.new(reef_number: Int) -> App {
   heat = Heat.new(reef_number)

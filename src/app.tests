@@ -1,4 +1,5 @@
 import ./coach { follow_advice }
+import ./heat { current_ride }
 
 // Starts or resumes the heat, and follows the advice.
 pub fn play_until(edit app: App, is_done: fn(App) -> Bool) {
@@ -19,4 +20,38 @@ test "the camera keeps up with the surfer for a whole heat" {
   })
 
   expect app.track.is_empty()
+}
+
+test "a pause holds a ride as it was, whatever is pressed, and Space carries on with it" {
+  var app = App.new(2)
+  play_until(edit app, now => current_ride(now.heat) is some(ride) and ride.score() > 0)
+  ride = current_ride(app.heat)
+  app.toggle_pause()
+  app.press(each(Arrow.all))
+  app.surf_again()
+  app.next_reef()
+  app.tick()
+  app.press_space()
+  expect app.stage is :surfing and current_ride(app.heat) == ride
+}
+
+test "after the results, the same reef or the next begins afresh" {
+  var app = App.new(123_456)
+  play_until(edit app, now => now.stage is :results)
+  expect app.heat.card.total() > 0
+
+  is_again = each(true, false)
+  if is_again { app.surf_again() } else { app.next_reef() }
+  fresh = Heat.new(if is_again { 123_456 } else { 123_457 })
+  expect app.stage == if is_again { Stage.surfing } else { Stage.title }
+  expect app.heat.card.rides.is_empty() and app.heat.ticks_left == fresh.ticks_left
+  expect app.heat.sea.seabed == fresh.sea.seabed and app.heat.sea.waves == fresh.sea.waves
+  expect app.heat.sea.tide() == fresh.sea.tide()
+}
+
+test "ticks that a slow frame missed are played" {
+  var app = App.new(2)
+  app.press_space()
+  app.catch_up(200ms)
+  expect app.heat.ticks_left == heat.heat_ticks - 5
 }

@@ -47,6 +47,19 @@ test "a number chooses the reef" {
   expect main() == 0 and Stdout.out.contains("Reef 4294967296: 0 points")
 }
 
+test "with no number, each run has a reef of its own" {
+  run_as_written()
+  var last_lines = Set<Text>()
+  for _ in 0..4 {
+    Stdout.out.clear()
+    Stdin.after(1s, "q")
+    expect main() == 0
+    last_lines.add("{Stdout.out.utf8_lossy().cut_last('R').1 else ""}")
+  }
+
+  expect last_lines.size > 1
+}
+
 test "a reef that isn't a number in range is refused" {
   Env.arguments = [each("pipeline", "-1", "4294967296")]
   expect main() == 2
