@@ -31,3 +31,24 @@ test "the close-up follows the surfer, and marks a line only once a wave has bro
   expect picture.at(10, 25) == surfer_color
   expect count_pixels(picture, paint => paint == break_line_color) >= 3
 }
+
+test "the chart shows the depth with the tide, and the line where the wave broke" {
+  var heat = heat_with_ride(2), picture = Picture.new(1, 50)
+  pump_for(edit heat, 250)
+  expect heat.sea.tide().abs() > 0.1
+
+  // One column, at a meter to the pixel, in which each pixel's middle is on a whole meter.
+  draw(edit picture, heat, Window { left: 139.5, top: 19.5, scale: 1.0 })
+  for row in 0..picture.height {
+    y = F64(20 + row)
+    if heat.sea.waves.any((_, each) => (each.crest_at(140.0).y - y).abs() <= 0.5) { continue }
+    expect picture.at(0, row)
+      == if heat.sea.break_line[140]?.round() == some(y) {
+        break_line_color
+      } else {
+        water_color((heat.sea.depth(140.0, y) * 2.0).round() / 2.0)
+      }
+  }
+
+  expect count_pixels(picture, paint => paint == break_line_color) == 1
+}

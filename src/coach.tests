@@ -1,4 +1,5 @@
 import ./heat { current_ride, heat_with_ride, pump_for }
+import ./reef
 
 // Does what the advice says, and nothing cleverer.
 pub fn follow_advice(edit heat: Heat) {
@@ -59,6 +60,25 @@ test "the advice is to wait only where the next wave can be caught" {
   expect paddling_advice(Paddler { x, y: 40.0 }, sea) == :move_in
   expect paddling_advice(Paddler { x, y: 70.0 }, sea) == :wait
   expect paddling_advice(Paddler { x, y: 120.0 }, sea) == :move_out
+}
+
+test "on a wave, the advice reads the face ahead, on either arm" {
+  // The depth at each distance from the peak, in tens of meters. A wave of 1.6 m breaks in 2.5.
+  (depths, distance, is_heading_out, expected) = each(
+    ([2.0, 2.0, 2.0, 3.2, 3.6, 4.0], 10.0, true, Advice.hang_on),
+    ([2.0, 2.0, 2.0, 3.2, 3.6, 4.0], 35.0, true, Advice.pump),
+    ([2.0, 2.0, 2.0, 3.2, 3.6, 4.0], 35.0, false, Advice.turn_out),
+    ([2.0, 2.0, 2.0, 3.2, 3.6, 4.0], 45.0, true, Advice.cut_back),
+    ([2.0, 2.0, 2.0, 3.2, 2.7, 4.0], 35.0, true, Advice.race),
+    ([2.0, 2.0, 2.0, 2.7, 2.7, 2.7], 35.0, true, Advice.kick_out),
+  )
+  seabed = reef.shaped_reef((x, _) => depths[((x - 150.0).abs() / 10.0).to_int_clamped(0, 5)])
+  var on = Wave.new(1.6)
+  for _ in 0..30 { on.advance(seabed, 0.0) }
+
+  is_right = each(true, false)
+  x = if is_right { 150.0 + distance } else { 150.0 - distance }
+  expect riding_advice(Ride.new(x, is_right == is_heading_out), on, 150.0) == expected
 }
 
 test "a closeout is called in time to kick out" {

@@ -94,3 +94,21 @@ test "a wipeout's points are shown as lost, and stay out of the total" {
   expect tow.ride_score > 0 and lines_for(heat)[0].contains("Total 0 = 0 + 0")
   expect lines_for(heat)[1] == " WIPEOUT: {tow.ride_score} points lost."
 }
+
+test "the balance bar drains in white water" {
+  seabed = reef.shaped_reef((_, _) => 2.0)
+  var foam = Wave.new(1.5), ride = Ride.new(50.0, true), frame = Frame.new((80, 1))
+  for _ in 0..30 { foam.advance(seabed, 0.0) }
+  for _ in 0..12 { _ = ride.advance(foam) }
+  riding_readings(edit frame, ride, foam)
+  expect frame.text().contains("Balance ████····")
+}
+
+test "the speed bar is full just when the board is fast enough for the next wave" {
+  sea = Heat.new(2).sea
+  needed = speed_to_catch(sea.wave(0).crest_at(150.0))
+  (share, shown) = each((0.99, "Speed ███████·"), (1.0, "Speed ████████"))
+  var frame = Frame.new((80, 1))
+  paddling_readings(edit frame, Paddler { x: 150.0, y: 70.0, y_speed: share * needed }, sea)
+  expect frame.text().contains(shown)
+}

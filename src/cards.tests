@@ -1,0 +1,39 @@
+import ./app { play_until }
+import ./heat { current_ride }
+
+test "the latest turn is called out with its own points, for a little over a second" {
+  var app = App.new(2)
+  play_until(edit app, now => current_ride(now.heat) is some(ride) and ride.turns.size >= 2)
+  turns = copy current_ride(app.heat)?.turns else panic("the ride ended early")
+  [first, latest] = turns else panic("there are two turns")
+  expect first.points() > 0 and first.turn != latest.turn
+
+  for _ in 0..25 { app.tick() }
+  expect callout(app) == some("{latest.turn.title} +{latest.points()}")
+
+  for _ in 0..5 { app.tick() }
+  expect current_ride(app.heat) is not none and callout(app) is none
+}
+
+test "a closeout is called out, and then how the ride ended" {
+  var app = App.new(6)
+  play_until(edit app, now => coach.advice(now.heat) is :kick_out)
+  expect callout(app) == some("CLOSING OUT! Press Space")
+
+  app.press_space()
+  expect callout(app) == some("Kicked out")
+}
+
+test "the results list the rides in order, however many there are" {
+  var scores = Scorecard.new()
+  expect results(scores)[..3] == ["Completed rides: none", "", "Best two: 0 + 0 = 0"]
+
+  for ride in [5, 1200, 0, 5, 60, 70, 80, 90, 300] { scores.add(ride) }
+  expect results(scores)[..5] == [
+    "Completed rides:",
+    "    5  1200     0     5    60    70    80    90",
+    "  300",
+    "",
+    "Best two: 1200 + 300 = 1500",
+  ]
+}
