@@ -63,6 +63,7 @@ pub type Ride {
 }
 
 pub fn Ride.new(x: F64, is_going_right: Bool) -> Ride {
+  claim identical(result.x, x) and result.is_going_right == is_going_right
   claim result.turns.is_empty()
 
   Ride { x, is_going_right, x_at_last_cutback: x }
