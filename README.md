@@ -34,22 +34,42 @@ water is shallow, and yellow marks where the last wave broke. The bottom line gi
 - **Get out in time.** A second in white water is a wipeout, which loses the ride's points.
 
 ## What's proved
-- At each step, a part of a wave breaks exactly when its height reaches 0.78 of the depth, which is
-  the seabed's there plus the tide that it's given, and it stays broken. Working out the height, the
-  seabed and the tide is only tested.
-- A turn is recorded with its true gap to the nearest breaking edge, and steering never changes an
-  earlier turn. Within 25 m, each meter nearer scores more. Which key presses count as turns,
-  where the surfer is at the time, and adding up a ride's turns are only tested.
-- A ride that ends in anything but a wipeout goes on the card once, with the score that it had, and
-  nothing else does. The total is the sum of the two highest on the card, and another ride never
-  lowers it. When a ride ends, and how, is only tested.
+- **Breaking.** At each tick, a part of any wave in the sea breaks exactly when its height reaches
+  0.78 of the depth, which is the seabed's there plus the sea's tide, and it stays broken. Nothing
+  that the surfer does changes the sea. Working out the seabed and the tide, and showing them, is
+  only tested.
+- **Shoaling.** A wave's speed comes from the water beneath it alone, and until it breaks, its
+  height from that and its swell. A centimeter less water makes it slower, taller and steeper, for
+  depths from 0.3 to 10 m and swells from 0.5 to 3 m.
+- **Catching.** The next wave is caught exactly when it's steep, unbroken and close behind a board
+  that's up to speed. A ride starts with no points and sets off away from the peak. How the board
+  gets up to speed, and which wave is next, are only tested.
+- **Pace.** On every tick of a ride, dropping by a millionth of the face or more gains pace, and
+  climbing or staying level loses it. A key press alone never gains any, and a cutback costs some.
+  That's for a surfer on the face at 0.1 to 50 m/s, on a wave of up to 10 m, in 0.01 to 10 m of
+  water. That real rides stay within those limits, and how the board moves, are only tested.
+- **Turns.** A key press is recorded as a turn exactly when it has the pace, the height or the run
+  that the turn needs, out of white water, on a wave that has a breaking edge. Off the lip needs a
+  steep face. Holding a key earns nothing more. A turn is recorded with its true gap to the nearest
+  edge of the wave that's being ridden, and is never changed or lost while the ride lasts. Within
+  25 m, each meter nearer scores more. A ride's score is the sum of its turns' points.
+- **Endings.** Nobody wipes out on an unbroken face, and no ride is completed in white water.
+  Anywhere else, kicking out works. Otherwise a ride is completed exactly when the surfer is clear of
+  the break, and is near the beach, out of pace or off the reef. The horn doesn't end it. When a
+  broken wave turns white, and how long a wipeout takes, are only tested.
+- **The total.** A ride that ends in anything but a wipeout goes on the card once, with its score,
+  and nothing else does. The total is the sum of the two highest on the card. During a heat nothing
+  lowers it or starts another reef, and a pause leaves the heat as it was. Showing the total, and
+  printing it on the way out, are only tested.
 
 ## What's only tested
-- Waves slow and steepen in shallow water, and the same wave on the same tide breaks on the same line.
-- Dropping gains pace, climbing costs it, and a wave can't be caught without paddling up to speed.
-- Reefs can be surfed: on generated reefs, a simulated player who follows the advice completes two
-  scoring rides on either arm.
+- The same wave on the same tide breaks on the same line, whatever other waves there are, and the
+  yellow line marks it. Waves come in sets, and stay until they're up the beach.
+- Reefs can be surfed: a simulated player who follows the advice completes two scoring rides on
+  both arms of reefs 0 to 99, and on a sample of others. An unfair reef could still exist.
+- The readings, the callouts, the advice and the results say what's happening in the game.
 - The screen, at sizes from nothing up to 80 by 24, the keys, and putting the terminal back.
   test/run.stet catches a wave in the built program.
 
-Indexes and arithmetic that the compiler can't show to be safe are checked at run time.
+Indexes and arithmetic that the compiler can't show to be safe are checked at run time, and so is
+that a ride's wave is still in the sea. The proofs are about the calls that pass those checks.
