@@ -60,6 +60,11 @@ fn ridden(take ride: Ride, on: Wave) -> (Ride, Ending?) {
   (ride, ending)
 }
 
+fn paddled(take paddler: Paddler, sea: Sea) -> (Paddler, Int?) {
+  caught = paddle(edit paddler, sea)
+  (paddler, caught)
+}
+
 fn a_tick_later(take sea: Sea) -> Sea {
   sea.advance()
   sea
@@ -150,6 +155,16 @@ pub fn Heat.advance(edit self) {
       :riding(same, ride) => ending is none and same == number and identical(ride, after)
       :towed(tow) => ending == some(tow.ending)
       :paddling(_) => false
+    }
+  }
+
+  // A paddler stands up just when they catch a wave, on that wave and where they were.
+  claim if old @surfer is :paddling(before) and not (old self).is_over() {
+    (after, caught) = paddled(before, @sea)
+    match @surfer {
+      :paddling(paddler) => caught is none and identical(paddler, after)
+      :riding(number, ride) => caught == some(number) and identical(ride.x, after.x)
+      :towed(_) => false
     }
   }
 
