@@ -1,3 +1,5 @@
+import ./sea
+
 // A wave that has broken from x = 0 to 100, and stands steep on the rest. It's never advanced, so
 // the edge stays put. Its white water is `age` ticks old.
 fn wave_with_edge(shoulder_depth: F64 = 2.8, age: Int = 30) -> Wave {
@@ -227,4 +229,18 @@ test "a ride that nears the beach is completed before the wave dumps on the sand
   while on.crest_at(110.0).y < reef.inshore_limit { on.advance(seabed, 0.0) }
 
   expect ride.advance(on) == some(:rode_in) and not on.crest_at(110.0).is_broken()
+}
+
+// Here the face beside the edge is steep, and the strip across the edge broke a while ago.
+test "a turn at the lip scores more right beside the white water than a meter away from it" {
+  var water = sea.Sea.new(4)
+  for _ in 0..2541 { water.advance() }
+
+  [near, far] = [106.45, 105.45].map(x => {
+    var ride = riding_at(x, 0.95, true)
+    ride.steer(:down, water.wave(6))
+    ride.score()
+  }) else panic("there are two rides")
+
+  expect (near, far) == (80, 76)
 }
