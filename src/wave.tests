@@ -109,3 +109,29 @@ test "between two strips, a crest is blended, and is broken if the nearer one is
   expect wave.crest_at(7.25) == Crest { y: 11.0, depth: 2.25, height: 1.25, broken_for: 0.5 }
   expect wave.crest_at(7.75) == Crest { y: 13.0, depth: 2.75, height: 1.75 }
 }
+
+type Decimeters = u8 where 1 <= it <= 70
+type Percent = u8 where it <= 100
+
+data Strip { depth: Decimeters, height: Decimeters, is_broken: Bool }
+
+fn Strip.crest(self) -> Crest {
+  broken_for = if @is_broken { some(1.0) } else { none }
+  Crest { y: 0.0, depth: F64(@depth) / 10.0, height: F64(@height) / 10.0, broken_for }
+}
+
+// Catching, pace, the kind of a turn and the advice all read the face's steepness from `crest_at`.
+test "an open face is never flatter or steeper than the unbroken strips beside it" (
+  left: Strip,
+  right: Strip,
+  across: Percent,
+) {
+  var wave = Wave.new(1.5)
+  (wave.strips[7], wave.strips[8]) = (left.crest(), right.crest())
+  face = wave.crest_at(7.0 + F64(across) / 100.0)
+  if face.is_broken() { return }
+
+  beside = [left, right].filter(strip => not strip.is_broken).map(open => open.crest().steepness())
+  expect beside.any(steepness => steepness <= face.steepness() + 1e-9)
+  expect beside.any(steepness => steepness >= face.steepness() - 1e-9)
+}
