@@ -129,16 +129,20 @@ pub fn strip_at(x: F64) -> Size {
 }
 
 // The crest's shape is blended from two strips, and whether it's broken comes from the nearer.
+// Across an edge only its y is blended, since dying foam would flatten the open face beside it.
 pub fn Wave.crest_at(self, x: F64) -> Crest {
   claim identical(result.broken_for, @strips[strip_at(x)].broken_for)
 
   (before, share) = between_samples(x, 1.0, strip_count)
   (left, right) = (@strips[before], @strips[before + 1])
+  nearer = @strips[strip_at(x)]
+  y = mix(left.y, right.y, share)
+  if left.is_broken() != right.is_broken() { return Crest { ..nearer, y } }
   Crest {
-    y: mix(left.y, right.y, share),
+    y,
     depth: mix(left.depth, right.depth, share),
     height: mix(left.height, right.height, share),
-    broken_for: @strips[strip_at(x)].broken_for,
+    broken_for: nearer.broken_for,
   }
 }
 

@@ -102,12 +102,21 @@ test "the gap to the edge is counted from either side of it" {
     == [9, 0, 0, 3, 0, 189]
 }
 
-test "between two strips, a crest is blended, and is broken if the nearer one is" {
+test "between two strips that are alike, a crest is blended, and is as old as the nearer one" {
+  (older, newer) = each((none, none), (some(0.5), some(0.2)))
+  var wave = Wave.new(1.5)
+  wave.strips[7] = Crest { y: 10.0, depth: 2.0, height: 1.0, broken_for: older }
+  wave.strips[8] = Crest { y: 14.0, depth: 3.0, height: 2.0, broken_for: newer }
+  expect wave.crest_at(7.25) == Crest { y: 11.0, depth: 2.25, height: 1.25, broken_for: older }
+  expect wave.crest_at(7.75) == Crest { y: 13.0, depth: 2.75, height: 1.75, broken_for: newer }
+}
+
+test "across an edge, a crest runs on smoothly, and is otherwise the nearer strip" {
   var wave = Wave.new(1.5)
   wave.strips[7] = Crest { y: 10.0, depth: 2.0, height: 1.0, broken_for: 0.5 }
   wave.strips[8] = Crest { y: 14.0, depth: 3.0, height: 2.0 }
-  expect wave.crest_at(7.25) == Crest { y: 11.0, depth: 2.25, height: 1.25, broken_for: 0.5 }
-  expect wave.crest_at(7.75) == Crest { y: 13.0, depth: 2.75, height: 1.75 }
+  expect wave.crest_at(7.25) == Crest { y: 11.0, depth: 2.0, height: 1.0, broken_for: 0.5 }
+  expect wave.crest_at(7.75) == Crest { y: 13.0, depth: 3.0, height: 2.0 }
 }
 
 type Decimeters = u8 where 1 <= it <= 70
