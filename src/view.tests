@@ -41,6 +41,17 @@ test "the clock runs only while surfing" {
   expect game.app.heat.ticks_left == 6000 - 25
 }
 
+test "a short pause isn't played when it ends" {
+  var game = Game.new((20, 8))
+  _ = game.type_in(" ")
+  game.wait(10)
+  _ = game.type_in("p")
+  game.wait(5)
+  _ = game.type_in("p")
+  game.wait(1)
+  expect game.app.heat.ticks_left == 6000 - 11
+}
+
 test "the arrows and WASD both paddle" {
   (keys, arrow) = each(
     ("\x1b[A", Arrow.up),
