@@ -52,6 +52,25 @@ test "a short pause isn't played when it ends" {
   expect game.app.heat.ticks_left == 6000 - 11
 }
 
+type Spell = u8 where it <= 9
+type Spells = List<Spell> where it.size <= 12
+
+// The spells, in ticks, are spent on the title, and then by turns surfing and paused.
+test "the heat gets just the time that's spent surfing, however that's split up" (
+  spells: Spells,
+  resumes_by_space: Bool,
+) {
+  var game = Game.new((4, 4)), surfed = 0
+  for i, spell in spells {
+    game.wait(spell)
+    is_surfing = i % 2 == 1
+    if is_surfing { surfed += spell }
+    expect game.app.heat.ticks_left == 6000 - surfed
+
+    _ = game.type_in(if i == 0 or (resumes_by_space and not is_surfing) { " " } else { "p" })
+  }
+}
+
 test "the arrows and WASD both paddle" {
   (keys, arrow) = each(
     ("\x1b[A", Arrow.up),
