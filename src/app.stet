@@ -60,7 +60,7 @@ pub fn App.press(edit self, arrow: Arrow) {
 // It does nothing on the results, so that a late kick out can't sweep them away.
 pub fn App.press_space(edit self) {
   match @stage {
-    :title | :paused => @stage = :surfing
+    :title | :paused => @start_clock()
     :surfing => @heat.kick_out()
     :results => {}
   }
@@ -69,10 +69,12 @@ pub fn App.press_space(edit self) {
 pub fn App.toggle_pause(edit self) {
   match @stage {
     :surfing => @stage = :paused
-    :paused => @stage = :surfing
+    :paused => @start_clock()
     :title | :results => {}
   }
 }
+
+fn App.start_clock(edit self) { (@stage, @metronome) = (:surfing, Metronome.new()) }
 
 pub fn App.surf_again(edit self) {
   if @stage is :results { self = App { ..App.new(@reef_number), stage: :surfing } }

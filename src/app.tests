@@ -52,6 +52,7 @@ test "after the results, the same reef or the next begins afresh" {
 test "ticks that a slow frame missed are played" {
   var app = App.new(2)
   app.press_space()
-  app.catch_up(200ms)
-  expect app.heat.ticks_left == heat.heat_ticks - 5
+  app.catch_up(40ms)
+  app.catch_up(240ms)
+  expect app.heat.ticks_left == heat.heat_ticks - 6
 }

@@ -4,19 +4,24 @@ pub const ticks_per_second = 25
 pub const tick_time = 1s / ticks_per_second
 pub const tick_seconds = 1.0 / F64(ticks_per_second)
 
-// A longer wait than this was a pause or a stall, and the sea isn't run on behind the player's
-// back.
+// A longer wait than this was a stall, and the sea isn't run on behind the player's back.
 const longest_catch_up = 250ms
 
-// Keeps the game at full speed on a terminal that's too slow to show every tick.
-pub type Metronome { last_tick: Duration = 0s }
+// Keeps the game at full speed on a terminal that's too slow to show every tick. A new one counts
+// from its first beat, so it owes nothing for the time before that.
+pub type Metronome { last_tick: Duration? = none }
 
 pub fn Metronome.new() -> Metronome { Metronome {} }
 
 pub fn Metronome.ticks_due(edit self, now: Duration) -> Int {
-  if now - @last_tick > longest_catch_up { @last_tick = now - tick_time }
-  due = (now - @last_tick + tick_time / 2).ms() / tick_time.ms()
-  @last_tick += tick_time * due
+  since = if @last_tick is some(last) and now - last <= longest_catch_up {
+    last
+  } else {
+    now - tick_time
+  }
+
+  due = (now - since + tick_time / 2).ms() / tick_time.ms()
+  @last_tick = since + tick_time * due
   due
 }
 
