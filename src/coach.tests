@@ -62,6 +62,23 @@ test "the advice is to wait only where the next wave can be caught" {
   expect paddling_advice(Paddler { x, y: 120.0 }, sea) == :move_out
 }
 
+fn sea_after(seed: Int, ticks: Int) -> Sea {
+  var sea = Sea.new(seed)
+  for _ in 0..ticks { sea.advance() }
+  sea
+}
+
+test "the open sea isn't called a good spot in the lull between sets" {
+  sea = sea_after(6, 775)
+  expect sea.next_wave_at(150.0, 10.0) is none
+  expect paddling_advice(Paddler { x: 150.0, y: 10.0 }, sea) != :wait
+}
+
+// At high tide it's deep enough for a small wave, but that will have broken on the reef.
+test "the lagoon isn't called a good spot" {
+  expect paddling_advice(Paddler { x: 150.0, y: 169.0 }, sea_after(793, 1635)) == :move_out
+}
+
 test "on a wave, the advice reads the face ahead, on either arm" {
   // The depth at each distance from the peak, in tens of meters. A wave of 1.6 m breaks in 2.5.
   (depths, distance, is_heading_out, expected) = each(
