@@ -79,6 +79,41 @@ test "the lagoon isn't called a good spot" {
   expect paddling_advice(Paddler { x: 150.0, y: 169.0 }, sea_after(793, 1635)) == :move_out
 }
 
+type Column = Int where 10 <= it <= 290
+
+// The advice is taken all along a line to the beach, through a set and the lull after it. Then the
+// sea runs on, to see what the waves really do.
+test "at a good spot, the wave that comes is unbroken, and stands up within a short paddle" (
+  seed: Int,
+  column: Column,
+) {
+  set_time_limit(120s)
+  var sea = Sea.new(seed), good_spots = List<(Int, F64)>()
+  var steep_from = Map<Int, F64>(), unbroken_to = Map<Int, F64>()
+  for second in 0..105 {
+    for _ in 0..25 {
+      sea.advance()
+      for number, each in sea.waves {
+        crest = each.strips[column]
+        if crest.steepness() >= 0.72 and not steep_from.has(number) { steep_from[number] = crest.y }
+        if not crest.is_broken() { unbroken_to[number] = crest.y }
+      }
+    }
+
+    if second >= 55 { continue }
+    for row in 10..=235 by 3 {
+      (x, y) = (F64(column), F64(row))
+      if paddling_advice(Paddler { x, y }, sea) is :wait {
+        good_spots.push((sea.next_wave_at(x, y) else ((sea.waves.keys().max() else 0) + 1), y))
+      }
+    }
+  }
+
+  for (number, y) in good_spots {
+    expect y < unbroken_to[number] and steep_from[number] < y + 25.0
+  }
+}
+
 test "on a wave, the advice reads the face ahead, on either arm" {
   // The depth at each distance from the peak, in tens of meters. A wave of 1.6 m breaks in 2.5.
   (depths, distance, is_heading_out, expected) = each(
