@@ -1,12 +1,14 @@
 // One line of advice for each moment, so that the game teaches itself.
 import ./heat { Heat }
 import ./paddler { Paddler, catchable_steepness }
+import ./reef
 import ./ride { Ride }
 import ./sea { Sea }
 import ./wave { Wave }
 
 pub table Advice | words: Str                                      | is_urgent: Bool {
   wait           | "Good spot. Wait for the wave to come close."   | false
+  lull           | "A lull. The next set isn't in sight yet."      | false
   move_in        | "Too deep here for the next wave. Paddle in ↓, or let it pass." | false
   move_out       | "The next wave will break outside you. Paddle out ↑." | false
   paddle         | "PADDLE! Hold ↓"                                | true
@@ -34,13 +36,29 @@ pub fn advice(heat: Heat) -> Advice {
 }
 
 fn paddling_advice(paddler: Paddler, sea: Sea) -> Advice {
-  next = sea.wave(sea.next_wave_at(paddler.x, paddler.y) else return :wait)
+  next = sea.wave(sea.next_wave_at(paddler.x, paddler.y) else return :lull)
   crest = next.crest_at(paddler.x)
   depth = sea.depth(paddler.x, paddler.y)
   if crest.is_broken() { return :move_out }
   if depth > next.depth_at_steepness(catchable_steepness) + depth_lost_paddling { return :move_in }
   if paddler.y - crest.y < paddling_distance { return :paddle }
-  if depth < next.breaking_depth() + depth_lost_paddling { :move_out } else { :wait }
+  if depth < next.breaking_depth() + depth_lost_paddling { return :move_out }
+  if has_shallows(next.breaking_depth(), sea, paddler.x, crest.y, paddler.y) {
+    :move_out
+  } else {
+    :wait
+  }
+}
+
+// Whether the water is shallower than `depth` anywhere between these two places.
+fn has_shallows(depth: F64, sea: Sea, x: F64, from_y: F64, to_y: F64) -> Bool {
+  var y = from_y
+  while y < to_y {
+    if sea.depth(x, y) < depth { return true }
+    y += reef.spacing
+  }
+
+  false
 }
 
 fn riding_advice(ride: Ride, on: Wave, peak_x: F64) -> Advice {

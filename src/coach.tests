@@ -1,5 +1,4 @@
 import ./heat { current_ride, heat_with_ride, pump_for }
-import ./reef
 
 // Does what the advice says, and nothing cleverer.
 pub fn follow_advice(edit heat: Heat) {
@@ -10,7 +9,7 @@ pub fn follow_advice(edit heat: Heat) {
     :cut_back | :turn_out => if current_ride(heat) is some(ride) {
       heat.press(if ride.is_going_right { :left } else { :right })
     }
-    :wait | :pump | :race | :hang_on | :rest => {}
+    :wait | :lull | :pump | :race | :hang_on | :rest => {}
   }
 
   if current_ride(heat) is some(ride) {
@@ -71,7 +70,7 @@ fn sea_after(seed: Int, ticks: Int) -> Sea {
 test "the open sea isn't called a good spot in the lull between sets" {
   sea = sea_after(6, 775)
   expect sea.next_wave_at(150.0, 10.0) is none
-  expect paddling_advice(Paddler { x: 150.0, y: 10.0 }, sea) != :wait
+  expect paddling_advice(Paddler { x: 150.0, y: 10.0 }, sea) == :lull
 }
 
 // At high tide it's deep enough for a small wave, but that will have broken on the reef.
