@@ -1,4 +1,4 @@
-import ./heat { current_ride, heat_with_ride, pump_for }
+import ./heat { current_ride, heat_with_ride, paddling_at, pump_for }
 
 // Does what the advice says, and nothing cleverer.
 pub fn follow_advice(edit heat: Heat) {
@@ -76,6 +76,21 @@ test "the open sea isn't called a good spot in the lull between sets" {
 // At high tide it's deep enough for a small wave, but that will have broken on the reef.
 test "the lagoon isn't called a good spot" {
   expect paddling_advice(Paddler { x: 150.0, y: 169.0 }, sea_after(793, 1635)) == :move_out
+}
+
+// Follows the advice, three times a second, until a wave is caught or the heat is over.
+fn catches_a_wave(take heat: Heat) -> Bool {
+  while not heat.is_over() {
+    if heat.ticks_left % 8 == 0 { follow_advice(edit heat) }
+    heat.advance()
+    if current_ride(heat) is not none { return true }
+  }
+
+  false
+}
+
+test "the advice leads out of the channel, on either side" {
+  expect catches_a_wave(paddling_at(Heat.new(2), each(10.0, 290.0), 200.0))
 }
 
 type Column = Int where 10 <= it <= 290

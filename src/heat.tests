@@ -37,6 +37,10 @@ pub fn pump_for(edit heat: Heat, ticks: Int) {
 
 pub fn with_ticks_left(take heat: Heat, ticks_left: Size) -> Heat { Heat { ..heat, ticks_left } }
 
+pub fn paddling_at(take heat: Heat, x: F64, y: F64) -> Heat {
+  Heat { ..heat, surfer: :paddling(Paddler { x, y }) }
+}
+
 pub fn with_rides(take heat: Heat, rides: [Size]) -> Heat {
   for ride in rides { heat.card.add(ride) }
   heat
