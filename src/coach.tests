@@ -93,7 +93,18 @@ test "the advice leads out of the channel, on either side" {
   expect catches_a_wave(paddling_at(Heat.new(2), each(10.0, 290.0), 200.0))
 }
 
+// Anywhere that a surfer can paddle to.
 type Column = Int where 10 <= it <= 290
+type Row = Int where 10 <= it <= 235
+
+test "from anywhere on any reef, following the advice catches a wave" (
+  seed: Int,
+  column: Column,
+  row: Row,
+) {
+  set_time_limit(120s)
+  expect catches_a_wave(paddling_at(Heat.new(seed), F64(column), F64(row)))
+}
 
 // The advice is taken all along a line to the beach, through a set and the lull after it. Then the
 // sea runs on, to see what the waves really do.
