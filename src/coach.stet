@@ -1,6 +1,6 @@
 // One line of advice for each moment, so that the game teaches itself.
 import ./heat { Heat }
-import ./paddler { Paddler, catchable_steepness }
+import ./paddler { Paddler, catchable_steepness, farthest_in }
 import ./reef
 import ./ride { Ride }
 import ./sea { Sea }
@@ -11,6 +11,8 @@ pub table Advice | words: Str                                      | is_urgent: 
   lull           | "A lull. The next set isn't in sight yet."      | false
   move_in        | "Too deep here for the next wave. Paddle in ↓, or let it pass." | false
   move_out       | "The next wave will break outside you. Paddle out ↑." | false
+  move_left      | "Too deep on this side for the next wave. Paddle towards the peak ←." | false
+  move_right     | "Too deep on this side for the next wave. Paddle towards the peak →." | false
   paddle         | "PADDLE! Hold ↓"                                | true
   pump           | "Pump for pace: ↑ when you're low on the face, ↓ when you're high." | false
   race           | "The section ahead is about to fall. Race it!"  | true
@@ -40,7 +42,14 @@ fn paddling_advice(paddler: Paddler, sea: Sea) -> Advice {
   crest = next.crest_at(paddler.x)
   depth = sea.depth(paddler.x, paddler.y)
   if crest.is_broken() { return :move_out }
-  if depth > next.depth_at_steepness(catchable_steepness) + depth_lost_paddling { return :move_in }
+
+  // In a channel, the water is too deep however far in the surfer goes.
+  catching_depth = next.depth_at_steepness(catchable_steepness)
+  if sea.depth(paddler.x, farthest_in) > catching_depth {
+    return if paddler.x > sea.seabed.peak.0 { :move_left } else { :move_right }
+  }
+
+  if depth > catching_depth + depth_lost_paddling { return :move_in }
   if paddler.y - crest.y < paddling_distance { return :paddle }
   if depth < next.breaking_depth() + depth_lost_paddling { return :move_out }
   if has_shallows(next.breaking_depth(), sea, paddler.x, crest.y, paddler.y) {

@@ -5,6 +5,8 @@ pub fn follow_advice(edit heat: Heat) {
   match advice(heat) {
     :move_in | :paddle => heat.press(:down)
     :move_out => heat.press(:up)
+    :move_left => heat.press(:left)
+    :move_right => heat.press(:right)
     :kick_out => heat.kick_out()
     :cut_back | :turn_out => if current_ride(heat) is some(ride) {
       heat.press(if ride.is_going_right { :left } else { :right })

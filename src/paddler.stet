@@ -26,6 +26,7 @@ const catching_reach = 5.0
 
 // How far from the sides and the ends of the reef the surfer has to stay.
 const margin = 10.0
+pub const farthest_in = reef.inshore_limit - margin
 
 pub data Paddler {
   x: F64,
@@ -57,7 +58,7 @@ pub fn Paddler.advance(edit self, next: Crest?) {
   }
 
   @x = (@x + @x_speed * tick_seconds).clamp(margin, reef.width - margin)
-  @y = (@y + @y_speed * tick_seconds).clamp(margin, reef.inshore_limit - margin)
+  @y = (@y + @y_speed * tick_seconds).clamp(margin, farthest_in)
 }
 
 pub fn Paddler.is_in_white_water(self, crest: Crest) -> Bool {
