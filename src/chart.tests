@@ -1,4 +1,4 @@
-import ./heat { heat_with_ride, pump_for }
+import ./heat { heat_with_ride, paddling_at, pump_for }
 
 pub fn count_pixels(picture: Picture, is_counted: fn(Color) -> Bool) -> Int {
   var count = 0
@@ -17,6 +17,12 @@ test "the whole chart has deep water at the top, sand at the bottom and the surf
   expect picture.at(0, 8).blue > 2.0 * picture.at(0, 8).green
   expect picture.at(40, 41) == depth_colors[0].1
   expect count_pixels(picture, paint => paint == surfer_color) == 5
+}
+
+test "the whole chart shows a surfer who has paddled far out" {
+  var picture = Picture.new(80, 21)
+  draw_whole(edit picture, paddling_at(Heat.new(6), 150.0, 10.0))
+  expect count_pixels(picture, paint => paint == surfer_color) > 0
 }
 
 test "the close-up follows the surfer, and marks a line only once a wave has broken" {
