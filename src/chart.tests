@@ -1,4 +1,5 @@
 import ./heat { heat_with_ride, paddling_at, pump_for }
+import ./paddler
 
 pub fn count_pixels(picture: Picture, is_counted: fn(Color) -> Bool) -> Int {
   var count = 0
@@ -23,6 +24,30 @@ test "the whole chart shows a surfer who has paddled far out" {
   var picture = Picture.new(80, 21)
   draw_whole(edit picture, paddling_at(Heat.new(6), 150.0, 10.0))
   expect count_pixels(picture, paint => paint == surfer_color) > 0
+}
+
+type Cells = u8 where 1 <= it <= 120
+type Arrows = List<paddler.Arrow> where it.size <= 3
+
+test "both charts show the surfer at any size, wherever they paddle" (
+  columns: Cells,
+  rows: Cells,
+  legs: Arrows,
+) {
+  var surfer = paddler.Paddler { x: 150.0, y: 67.0 }
+  for arrow in legs {
+    for _ in 0..1500 {
+      surfer.stroke(arrow)
+      surfer.advance(none)
+    }
+  }
+
+  heat = paddling_at(Heat.new(6), surfer.x, surfer.y)
+  var whole = Picture.new(columns, rows), nearby = Picture.new(columns, rows)
+  draw_whole(edit whole, heat)
+  draw_nearby(edit nearby, heat)
+  expect count_pixels(whole, paint => paint == surfer_color) > 0
+  expect count_pixels(nearby, paint => paint == surfer_color) > 0
 }
 
 test "the close-up follows the surfer, and marks a line only once a wave has broken" {
