@@ -38,12 +38,11 @@ pub fn draw_nearby(edit picture: Picture, heat: Heat) {
   draw(edit picture, heat, Window { left, top, scale })
 }
 
-// All of the reef, as large as will fit.
+// All of the reef, from the open sea to the sand, as large as will fit.
 pub fn draw_whole(edit picture: Picture, heat: Heat) {
-  (top, bottom) = (40.0, reef.shore + 10.0)
-  scale = max(reef.width / F64(picture.width), (bottom - top) / F64(picture.height))
+  scale = max(reef.width / F64(picture.width), (reef.shore + 10.0) / F64(picture.height))
   left = (reef.width - F64(picture.width) * scale) / 2.0
-  draw(edit picture, heat, Window { left, top, scale })
+  draw(edit picture, heat, Window { left, top: 0.0, scale })
 }
 
 fn draw(edit picture: Picture, heat: Heat, window: Window) {
