@@ -24,6 +24,12 @@ pub type App {
       @reef_number == old @reef_number and @heat.card.total() >= (old @heat.card).total()
     }
   }
+  // A heat is left only for its results, and only once time is up and the last ride has ended.
+  claim every method {
+    if old @stage is :surfing | :paused and @stage is not :surfing | :paused {
+      @stage is :results and @heat.ticks_left == 0 and @heat.surfer is not :riding(_, _)
+    }
+  }
   // A pause stops everything.
   claim every method {
     if old @stage is :paused { identical(@heat, old @heat) }

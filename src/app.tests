@@ -1,5 +1,5 @@
 import ./coach { follow_advice }
-import ./heat { current_ride }
+import ./heat { current_ride, heat_with_ride, with_ticks_left }
 
 // Starts or resumes the heat, and follows the advice.
 pub fn play_until(edit app: App, is_done: fn(App) -> Bool) {
@@ -33,6 +33,16 @@ test "a pause holds a ride as it was, whatever is pressed, and Space carries on 
   app.tick()
   app.press_space()
   expect app.stage is :surfing and current_ride(app.heat) == ride
+}
+
+test "the results wait for a ride that's under way at the horn" {
+  var app = App { ..App.new(1), heat: with_ticks_left(heat_with_ride(), 5), stage: :surfing }
+  for _ in 0..20 { app.tick() }
+  expect app.heat.ticks_left == 0 and app.stage is :surfing
+
+  app.press_space()
+  app.tick()
+  expect app.stage is :results and app.heat.card.rides == [0]
 }
 
 test "after the results, the same reef or the next begins afresh" {

@@ -116,6 +116,9 @@ pub fn Heat.press(edit self, arrow: Arrow) {
     @surfer is not :riding(_, _)
   }
 
+  // No key shortens a tow.
+  claim if old @surfer is :towed(_) { identical(self, old self) }
+
   match edit @surfer {
     :paddling(paddler) => paddler.stroke(arrow)
     :riding(number, ride) => ride.steer(arrow, @sea.wave(number))

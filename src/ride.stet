@@ -155,8 +155,8 @@ pub fn Ride.steer(edit self, arrow: Arrow, on: Wave) {
   claim identical(@x, old @x) and identical(@lift, old @lift) and identical(@balance, old @balance)
   claim if @is_going_right == old @is_going_right {
     identical(@pace, old @pace)
-  } else if 0.1 <= old @pace <= 50.0 {
-    @pace < old @pace
+  } else if 0.0 <= old @pace <= 50.0 {
+    @pace <= old @pace and @pace < max(old @pace, 0.1)
   }
 
   crest = on.crest_at(@x)
@@ -199,7 +199,7 @@ fn Ride.head(edit self, is_right: Bool) -> Turn? {
 
 // The claims about pace need limits, for the sake of rounding. These are far beyond any real ride.
 spec fn is_within_limits(pace: F64, crest: Crest) -> Bool {
-  0.1 <= pace <= 50.0 and 0.0 <= crest.height <= 10.0 and 0.01 <= crest.depth <= 10.0
+  0.0 <= pace <= 50.0 and 0.0 <= crest.height <= 10.0 and 0.01 <= crest.depth <= 10.0
 }
 
 // Moves on by a tick, and says if that ends the ride.
@@ -234,10 +234,11 @@ pub fn Ride.advance(edit self, on: Wave) -> Ending? {
     }
   }
 
-  // Any drop of a millionth of the face gains pace, and a climb or a level run loses it.
+  // Any drop of a millionth of the face gains pace, and a climb or a level run loses it. White
+  // water can all but stop a board, and then there may be none to lose.
   claim if is_within_limits(old @pace, on.crest_at(old @x)) and 0.0 <= old @lift <= 1.0 {
     (if old @lift - @lift >= 1e-6 { @pace > old @pace })
-      and (if @lift >= old @lift { @pace < old @pace })
+      and (if @lift >= old @lift { @pace < max(old @pace, 0.1) })
   }
 
   crest = on.crest_at(@x)
@@ -264,7 +265,7 @@ fn pace_after(pace: F64, from_lift: F64, to_lift: F64, crest: Crest) -> F64 {
   spec is_covered =
     is_within_limits(pace, crest) and 0.0 <= from_lift <= 1.0 and 0.0 <= to_lift <= 1.0
   claim if is_covered and from_lift - to_lift >= 1e-6 { result > pace }
-  claim if is_covered and to_lift >= from_lift { result < pace }
+  claim if is_covered and to_lift >= from_lift { result < max(pace, 0.1) }
 
   power = power_of(crest)
   full_drop = 16.0 + 17.0 * crest.height

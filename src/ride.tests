@@ -179,6 +179,17 @@ test "a second of white water is a wipeout, and a moment of it isn't" {
   expect run(edit shallow, wave_with_edge(), pumps: true) is none and shallow.balance == 1.0
 }
 
+test "a climb through white water can stop the board dead, and a drop gets it going again" {
+  on = wave_with_edge()
+  var ride = Ride { ..riding_at(50.0, 0.2, true), pace: 2.0 }
+  for _ in 0..15 { expect ride.advance(on) is none }
+  expect ride.pace == 0.0
+
+  ride.steer(:down, on)
+  for _ in 0..5 { expect ride.advance(on) is none }
+  expect ride.pace > 0.5
+}
+
 test "a wipeout takes 25 ticks of white water" {
   on = wave_with_edge()
   var ride = riding_at(50.0, 0.5, false), ticks = 1
