@@ -1,5 +1,5 @@
 import ./camera { Camera }
-import ./heat { current_ride, heat_with_ride, pump_for }
+import ./heat { current_ride, heat_with_ride, heat_with_wipeout, pump_for }
 
 // The highest row in which the vest is drawn.
 fn vest_row(heat: Heat) -> Int? {
@@ -28,4 +28,23 @@ test "the surfer is in the middle of the picture, and is drawn higher when high 
   expect high.max() is some(lowest_high)
     and low.min() is some(highest_low)
     and lowest_high + 4 < highest_low
+}
+
+// Whether the surfer is drawn in this pose, and nothing else is drawn.
+fn is_posed(heat: Heat, pose: [Str]) -> Bool {
+  var drawn = Picture.new(60, 21), expected = Picture.new(60, 21)
+  lens = Camera.on(heat).lens_for(drawn)
+  draw(edit drawn, heat, [], lens)
+
+  (x, y) = heat.position()
+  stamp(edit expected, pose, place(heat, lens, x, y), false)
+  drawn == expected and drawn != Picture.new(60, 21)
+}
+
+test "the surfer is in the water after a wipeout, and on the board after kicking out" {
+  expect is_posed(heat_with_wipeout(), fallen)
+
+  var heat = heat_with_ride()
+  heat.kick_out()
+  expect is_posed(heat, sitting)
 }
