@@ -4,6 +4,14 @@
 - **What is a "completed" ride?** The spec doesn't say. Here it's one that the surfer ends on their
   feet, by kicking out or by riding until the wave leaves them. A wipeout scores nothing.
 - **How long is a session?** The spec doesn't say. Here it's a heat of four minutes.
+- **Should a cutback have to bring the board round?** Here a turn scores at the key press. So ← and
+  → in quick succession earn a whole cutback for 15% of the pace, though the board never turns back,
+  and a simulated player who does that scores about 60% more. The alternative is to score a cutback
+  only once the board is heading the other way.
+- **Should white water that has died away still push a paddler?** Here it does, all the way to the
+  inshore limit, even once it's too low to see. The alternative is to push only above some height.
+- **Should capital letters work as keys?** Here they don't, so with Caps Lock on, only the arrows,
+  Space and Ctrl-C do anything.
 
 ## Rules that must always hold
 1. A wave breaks where it's too tall for the water beneath it, counting the tide, and nowhere else.
@@ -18,9 +26,10 @@
 - A ride that's under way when time runs out may be finished, and counts. Quitting abandons it.
 - A ride's score is the sum of its turns, so a ride without turns is completed with 0.
 - A turn needs some pace, and scores nothing in white water or before any of the wave has broken.
-  Wiggling earns nothing: a top or bottom turn needs 30% of the face since the last one, and a
-  cutback needs 4 m since the last cutback.
-- Drag slows a board that's level or climbing, but never outweighs a drop, even in white water.
+  A top or bottom turn needs 30% of the face since the last one, and a cutback needs 4 m since the
+  last cutback, whether or not those scored.
+- Drag slows a board that's level or climbing, but never outweighs a drop, even in white water. There
+  a climb can stop the board dead.
 - It's safe to be low under a falling lip, but not high beside it. You can't kick out in white water.
 - A ride is also completed when you run out of pace, leave the side of the reef or near the beach.
 - After a ride you're towed back to where you began. That takes 5 seconds, or 9 after a wipeout.

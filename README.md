@@ -43,31 +43,41 @@ water is shallow, and yellow marks where the last wave broke. The bottom line gi
   depths from 0.3 to 10 m and swells from 0.5 to 3 m.
 - **Catching.** The next wave is caught exactly when it's steep, unbroken and close behind a board
   that's up to speed. A ride starts with no points and sets off away from the peak. How the board
-  gets up to speed, and which wave is next, are only tested.
+  gets up to speed, which wave is next, and how steep it is just there, are only tested.
 - **Pace.** On every tick of a ride, dropping by a millionth of the face or more gains pace, and
   climbing or staying level loses it. A key press alone never gains any, and a cutback costs some.
-  That's for a surfer on the face at 0.1 to 50 m/s, on a wave of up to 10 m, in 0.01 to 10 m of
-  water. That real rides stay within those limits, and how the board moves, are only tested.
+  Below 0.1 m/s there may be none to lose, and the proof says only that those leave the board below
+  0.1 m/s. That's for a surfer on the face at up to 50 m/s, on a wave of up to 10 m, in 0.01 to 10 m
+  of water. That real rides stay within those limits, and how the board moves, are only tested.
 - **Turns.** A key press is recorded as a turn exactly when it has the pace, the height or the run
   that the turn needs, out of white water, on a wave that has a breaking edge. Off the lip needs a
   steep face. Holding a key earns nothing more. A turn is recorded with its true gap to the nearest
   edge of the wave that's being ridden, and is never changed or lost while the ride lasts. Within
-  25 m, each meter nearer scores more. A ride's score is the sum of its turns' points.
-- **Endings.** Nobody wipes out on an unbroken face, and no ride is completed in white water.
-  Anywhere else, kicking out works. Otherwise a ride is completed exactly when the surfer is clear of
-  the break, and is near the beach, out of pace or off the reef. The horn doesn't end it. When a
-  broken wave turns white, and how long a wipeout takes, are only tested.
+  25 m, each meter nearer scores more for the same kind of turn. A ride's score is the sum of its
+  turns' points. How steep the face is at the surfer, and that foam beside it doesn't flatten it, are
+  only tested.
+- **Endings.** A tick is judged at the place where the surfer began it. If that's an unbroken face
+  they don't wipe out, and if it's white water the ride isn't completed. Out of white water, kicking
+  out works. Otherwise a ride is completed exactly when the surfer is clear of the break, and is
+  near the beach, out of pace or off the reef. The horn doesn't end it, and no key shortens the tow
+  after it. When a broken wave turns white, and how long a wipeout and a tow take, are only tested.
 - **The total.** A ride that ends in anything but a wipeout goes on the card once, with its score,
   and nothing else does. The total is the sum of the two highest on the card. During a heat nothing
-  lowers it or starts another reef, and a pause leaves the heat as it was. Showing the total, and
-  printing it on the way out, are only tested.
+  lowers it or starts another reef, and nothing changes the heat during a pause. Unless you quit, a
+  heat ends only when time is up and the last ride is over. Showing the total, and printing it on
+  the way out, are only tested.
 
 ## What's only tested
 - The same wave on the same tide breaks on the same line, whatever other waves there are, and the
   yellow line marks it. Waves come in sets, and stay until they're up the beach.
 - Reefs can be surfed: a simulated player who follows the advice completes two scoring rides on
   both arms of reefs 0 to 99, and on a sample of others. An unfair reef could still exist.
-- The readings, the callouts, the advice and the results say what's happening in the game.
+- The readings, the callouts and the results say what's happening in the game, and both charts show
+  the surfer.
+- Following the advice catches a wave from anywhere, and a "good spot" is one where the next wave
+  arrives unbroken and soon stands up. That particular wave can still be missed, since a small one
+  breaks behind a surfer who paddles too early.
+- The clock runs only while surfing, so a pause costs no time.
 - The screen, at sizes from nothing up to 80 by 24, the keys, and putting the terminal back.
   test/run.stet catches a wave in the built program.
 
