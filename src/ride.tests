@@ -255,3 +255,25 @@ test "a turn at the lip scores more right beside the white water than a meter aw
 
   expect (near, far) == (80, 76)
 }
+
+// On an open face, heading right at 6 m/s, 10 m on from the last reversal, with 200 points.
+fn ride_worth_200(x: F64 = 110.0) -> Ride {
+  turns = List.filled(4, ScoredTurn { turn: :top_turn, gap: 0 })
+  Ride { ..riding_at(x, 0.9, false), pace: 6.0, turns, seconds_since_turn: 5.0 }
+}
+
+test "a flick of left and right earns nothing, and each press costs 8% of the pace" {
+  on = wave_with_edge()
+  var ride = ride_worth_200()
+  ride.steer(:left, on)
+  expect ride.pace.is_near(0.92 * 6.0, 1e-9)
+
+  for _ in 0..2 { expect ride.advance(on) is none }
+  pace = ride.pace
+  ride.steer(:right, on)
+  expect ride.pace.is_near(0.92 * pace, 1e-9)
+
+  for _ in 0..25 { expect ride.advance(on) is none }
+  expect ride.score() == 200 and ride.turns == ride_worth_200().turns
+  expect ride.seconds_since_turn > 5.0
+}
