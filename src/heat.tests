@@ -207,3 +207,58 @@ test "dropping gains pace all through a pumped ride, even one that ends in a clo
 
   expect ticks > 250 and heat.surfer is :towed(tow) and tow.ending is :wiped_out
 }
+
+// How far the end of `path` is from the furthest that it went the other way.
+pub fn meters_back(path: [F64], is_going_right: Bool) -> F64 {
+  along = path.map(x => if is_going_right { x } else { -x })
+  along[along.size - 1] - (along.min() else panic("a path has a start"))
+}
+
+fn cutback_gaps(ride: Ride) -> List<Size> {
+  ride.turns.filter(scored => scored.turn is :cutback).map(scored => scored.gap)
+}
+
+// This keeps the board's whole path since it was last reversed, and works out the cutbacks from it.
+fn expect_only_real_cutbacks(take heat: Heat, edit rng: random.Rng) {
+  var path: List<F64> = [heat.position().0], could_score = false, gaps = List<Size>()
+  :riding(number, _) = copy heat.surfer else return
+  while current_ride(heat) is some(before) {
+    if before.lift < 0.3 { heat.press(:up) }
+    if before.lift > 0.7 { heat.press(:down) }
+    if rng.chance(0.05) {
+      heat.press(if before.is_going_right { :left } else { :right })
+      run = if before.is_going_right { before.x - path[0] } else { path[0] - before.x }
+      is_in_foam = heat.sea.wave(number).crest_at(before.x).is_white_water()
+      could_score = before.pace >= 3.5 and run >= 4.0 and not is_in_foam
+      path = [before.x]
+    }
+
+    expect current_ride(heat) is some(steered) and cutback_gaps(steered) == gaps
+
+    heat.advance()
+    after = current_ride(heat) else return
+    path.push(after.x)
+    if could_score and meters_back(path, after.is_going_right) >= 1.0 {
+      could_score = false
+      on = heat.sea.wave(number)
+      if on.gap_to_edge(wave.strip_at(after.x)) is some(gap)
+          and not on.crest_at(after.x).is_white_water() {
+        gaps.push(gap)
+      }
+    }
+
+    expect cutback_gaps(after) == gaps
+  }
+}
+
+test "in an erratic ride, a cutback counts once, just when the board is first a meter back" (
+  seed: Int,
+  goes_left: Bool,
+) {
+  set_time_limit(120s)
+  var heat = heat_with_ride(along: if goes_left { -10.0 } else { 0.0 }), rng = random.new(seed)
+  for _ in 0..5 {
+    expect_only_real_cutbacks(heat, edit rng)
+    pump_for(edit heat, 50)
+  }
+}
