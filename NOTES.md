@@ -4,10 +4,6 @@
 - **What is a "completed" ride?** The spec doesn't say. Here it's one that the surfer ends on their
   feet, by kicking out or by riding until the wave leaves them. A wipeout scores nothing.
 - **How long is a session?** The spec doesn't say. Here it's a heat of four minutes.
-- **Should a cutback have to bring the board round?** Here a turn scores at the key press. So ← and
-  → in quick succession earn a whole cutback for 15% of the pace, though the board never turns back,
-  and a simulated player who does that scores about 60% more. The alternative is to score a cutback
-  only once the board is heading the other way.
 - **Should white water that has died away still push a paddler?** Here it does, all the way to the
   inshore limit, even once it's too low to see. The alternative is to push only above some height.
 - **Should capital letters work as keys?** Here they don't, so with Caps Lock on, only the arrows,
@@ -20,14 +16,17 @@
 4. Dropping down the face gives me pace, and climbing it costs me pace.
 5. A turn nearer the breaking edge never scores less than the same turn further away.
 6. My total is the sum of my two highest completed rides, so nothing I try later can lower it.
-7. Every reef that I'm given can be surfed.
+7. Every reef that I'm given can be surfed by following the advice.
+8. No cutback scores unless the board really went a meter back, and none scores twice.
 
 ## Other rules
 - A ride that's under way when time runs out may be finished, and counts. Quitting abandons it.
 - A ride's score is the sum of its turns, so a ride without turns is completed with 0.
-- A turn needs some pace, and scores nothing in white water or before any of the wave has broken.
-  A top or bottom turn needs 30% of the face since the last one, and a cutback needs 4 m since the
-  last cutback, whether or not those scored.
+- A turn's key press needs some pace, out of white water. A top or bottom turn also needs 30% of the
+  face since the last one, and a cutback 4 m since the last reversal, whether or not those scored.
+- A turn scores nothing on a wave with no breaking edge. For a cutback that's judged as the meter is
+  made, and there's no second chance.
+- A cutback whose meter is made on the tick that ends the ride counts.
 - Drag slows a board that's level or climbing, but never outweighs a drop, even in white water. There
   a climb can stop the board dead.
 - It's safe to be low under a falling lip, but not high beside it. You can't kick out in white water.

@@ -31,6 +31,10 @@ water is shallow, and yellow marks where the last wave broke. The bottom line gi
   green just before it falls.
 - **Turn near the edge.** A bottom turn is worth up to 30, a top turn 50, one off the lip 80 and a
   cutback 100. That fades to nothing 25 m from the edge.
+- **Bring a cutback round.** It counts once the board has come 1 m back from the furthest that it
+  went the old way, and scores by the gap to the edge at that moment, or not at all in white water.
+  Reverse again, kick out or lose the wave before then, and there's no cutback, but ↑, ↓ and a pause
+  don't spoil it. Every reversal costs 8% of your pace, whether or not it comes to count.
 - **Get out in time.** A second in white water is a wipeout, which loses the ride's points.
 
 ## What's proved
@@ -45,17 +49,21 @@ water is shallow, and yellow marks where the last wave broke. The bottom line gi
   that's up to speed. A ride starts with no points and sets off away from the peak. How the board
   gets up to speed, which wave is next, and how steep it is just there, are only tested.
 - **Pace.** On every tick of a ride, dropping by a millionth of the face or more gains pace, and
-  climbing or staying level loses it. A key press alone never gains any, and a cutback costs some.
+  climbing or staying level loses it. A key press alone never gains any, and a reversal costs some.
   Below 0.1 m/s there may be none to lose, and the proof says only that those leave the board below
   0.1 m/s. That's for a surfer on the face at up to 50 m/s, on a wave of up to 10 m, in 0.01 to 10 m
   of water. That real rides stay within those limits, and how the board moves, are only tested.
-- **Turns.** A key press is recorded as a turn exactly when it has the pace, the height or the run
+- **Turns.** A press of ↑ or ↓ is recorded as a turn exactly when it has the pace and the height
   that the turn needs, out of white water, on a wave that has a breaking edge. Off the lip needs a
   steep face. Holding a key earns nothing more. A turn is recorded with its true gap to the nearest
   edge of the wave that's being ridden, and is never changed or lost while the ride lasts. Within
   25 m, each meter nearer scores more for the same kind of turn. A ride's score is the sum of its
   turns' points. How steep the face is at the surfer, and that foam beside it doesn't flatten it, are
   only tested.
+- **Cutbacks.** No key press scores one. A reversal is recorded as a cutback on the first tick that
+  leaves the board 1 m back from the furthest that it went, exactly when the press had the pace and
+  the run, out of white water, and the board is now out of white water on a wave with an edge.
+  Either way it can't score after that. Reversing again cancels it, and ↑ and ↓ don't.
 - **Endings.** A tick is judged at the place where the surfer began it. If that's an unbroken face
   they don't wipe out, and if it's white water the ride isn't completed. Out of white water, kicking
   out works. Otherwise a ride is completed exactly when the surfer is clear of the break, and is

@@ -15,6 +15,25 @@ test "the latest turn is called out with its own points, for a little over a sec
   expect current_ride(app.heat) is not none and callout(app) is none
 }
 
+test "a cutback is called out when it's scored and not before, even across a pause" {
+  var app = App.new(2)
+  play_until(edit app, now => coach.advice(now.heat) is :cut_back)
+  before = current_ride(app.heat) else panic("there's a ride")
+  app.press(:left)
+  for _ in 0..5 { app.tick() }
+  app.toggle_pause()
+  for _ in 0..50 { app.tick() }
+  app.toggle_pause()
+
+  while current_ride(app.heat)?.score() == some(before.score()) {
+    expect not (callout(app) else "").contains("Cutback")
+    app.tick()
+  }
+
+  after = current_ride(app.heat) else panic("the ride ended early")
+  expect callout(app) == some("Cutback +{after.score() - before.score()}")
+}
+
 test "a closeout is called out, and then how the ride ended" {
   var app = App.new(6)
   play_until(edit app, now => coach.advice(now.heat) is :kick_out)

@@ -34,15 +34,15 @@ pub type Heat {
 }
 
 // The rides on the card after the surfer goes from `before` to `after`. A ride is added when it
-// ends in anything but a wipeout, with the score that it had, and nothing else is.
+// ends in anything but a wipeout, with the score that it ended on, and nothing else is.
 spec fn is_card_right(before: Heat, after: Heat) -> Bool {
-  if before.surfer is :riding(_, ride) and after.surfer is not :riding(_, _) {
+  if before.surfer is :riding(_, _) and after.surfer is not :riding(_, _) {
     after.surfer is :towed(tow)
       and after.card.rides
         == if tow.ending is :wiped_out {
           before.card.rides
         } else {
-          before.card.rides + [worth(ride.turns)]
+          before.card.rides + [tow.ride_score]
         }
   } else {
     after.card.rides == before.card.rides
@@ -133,7 +133,7 @@ pub fn Heat.kick_out(edit self) {
   // It always works on a wave, except in white water.
   claim if old @surfer is :riding(number, ride)
       and not @sea.wave(number).crest_at(ride.x).is_white_water() {
-    @surfer is :towed(tow) and tow.ending is :kicked_out
+    @surfer is :towed(tow) and tow.ending is :kicked_out and tow.ride_score == worth(ride.turns)
   } else {
     identical(self, old self)
   }
@@ -156,7 +156,7 @@ pub fn Heat.advance(edit self) {
     (after, ending) = ridden(before, @sea.wave(number))
     match @surfer {
       :riding(same, ride) => ending is none and same == number and identical(ride, after)
-      :towed(tow) => ending == some(tow.ending)
+      :towed(tow) => ending == some(tow.ending) and tow.ride_score == worth(after.turns)
       :paddling(_) => false
     }
   }

@@ -1,4 +1,5 @@
 import random
+import ./ride { ride_coming_back, ride_stalling }
 
 // Paddles for every wave that comes near, and back to the lineup after each, until one is caught.
 // The surfer starts `along` meters to the right of the lineup.
@@ -39,6 +40,12 @@ pub fn with_ticks_left(take heat: Heat, ticks_left: Size) -> Heat { Heat { ..hea
 
 pub fn paddling_at(take heat: Heat, x: F64, y: F64) -> Heat {
   Heat { ..heat, surfer: :paddling(Paddler { x, y }) }
+}
+
+// Puts another ride in the place of the one that's under way.
+pub fn with_ride(take heat: Heat, take ride: Ride) -> Heat {
+  :riding(number, _) = copy heat.surfer else panic("no ride is under way")
+  Heat { ..heat, surfer: :riding(number, ride) }
 }
 
 pub fn with_rides(take heat: Heat, rides: [Size]) -> Heat {
@@ -219,8 +226,8 @@ fn cutback_gaps(ride: Ride) -> List<Size> {
 }
 
 // This keeps the board's whole path since it was last reversed, and works out the cutbacks from it.
-fn expect_only_real_cutbacks(take heat: Heat, edit rng: random.Rng) {
-  var path: List<F64> = [heat.position().0], could_score = false, gaps = List<Size>()
+fn expect_only_real_cutbacks(take heat: Heat, takeoff_x: F64, edit rng: random.Rng) {
+  var path: List<F64> = [takeoff_x], could_score = false, gaps = List<Size>()
   :riding(number, _) = copy heat.surfer else return
   while current_ride(heat) is some(before) {
     if before.lift < 0.3 { heat.press(:up) }
@@ -257,8 +264,25 @@ test "in an erratic ride, a cutback counts once, just when the board is first a 
 ) {
   set_time_limit(120s)
   var heat = heat_with_ride(along: if goes_left { -10.0 } else { 0.0 }), rng = random.new(seed)
+  (takeoff_x, _) = heat.position()
   for _ in 0..5 {
-    expect_only_real_cutbacks(heat, edit rng)
+    expect_only_real_cutbacks(heat, takeoff_x, edit rng)
     pump_for(edit heat, 50)
   }
+}
+
+test "kicking out before the meter is made leaves the ride without its cutback" {
+  var heat = with_ride(heat_with_ride(), ride_coming_back(0.5))
+  heat.kick_out()
+  expect heat.card.rides == [200]
+}
+
+test "a ride that ends keeps a cutback that was made on its last tick, and not one that wasn't" {
+  var heat = heat_with_ride()
+  pump_for(edit heat, 150)
+  (meters, is_made) = each((0.5, false), (0.99, true))
+  heat = with_ride(heat, ride_stalling(heat.position().0, meters))
+  heat.advance()
+  expect heat.surfer is :towed(tow) and tow.ending is :left_behind
+  expect heat.card.rides.size == 1 and (heat.card.total() > 200) == is_made
 }

@@ -19,12 +19,15 @@ const high_on_face = 0.6
 const at_the_lip = 0.85
 
 // So that wiggling earns nothing, a turn must come after this much of the face, or for a cutback,
-// after this many meters along it.
+// after this many meters along it since the last reversal.
 const lift_between_turns = 0.3
-const run_between_cutbacks = 4.0
+const run_before_cutback = 4.0
 
-// The share of its pace that the board keeps through a cutback.
-const pace_after_cutback = 0.92
+// A reversal becomes a cutback once the board has come this many meters back.
+const cutback_length = 1.0
+
+// The share of its pace that the board keeps through a reversal.
+const pace_after_reversal = 0.92
 
 // Drag takes at most this share of what a drop pays, so that dropping always gains pace.
 const most_drag_on_drop = 0.99
@@ -44,6 +47,14 @@ pub data ScoredTurn { turn: Turn, gap: Size }
 
 pub fn ScoredTurn.points(self) -> Size { @turn.points(@gap) }
 
+// The board has been pointed the other way along the wave, and has yet to come a meter back.
+data Reversal {
+  // The furthest that the board has slid on the old way.
+  furthest_x: F64,
+  // Whether the key press had all that a cutback needs.
+  can_score: Bool,
+}
+
 pub type Ride {
   pub readonly x: F64,
   pub readonly lift: F64 = takeoff_lift,
@@ -59,14 +70,15 @@ pub type Ride {
   pub readonly turns: List<ScoredTurn> = [],
   pub readonly seconds_since_turn: F64 = 0.0,
   lift_at_last_turn: F64 = takeoff_lift,
-  x_at_last_cutback: F64,
+  x_at_last_reversal: F64,
+  reversal: Reversal? = none,
 }
 
 pub fn Ride.new(x: F64, is_going_right: Bool) -> Ride {
   claim identical(result.x, x) and result.is_going_right == is_going_right
-  claim result.turns.is_empty()
+  claim result.turns.is_empty() and result.reversal is none
 
-  Ride { x, is_going_right, x_at_last_cutback: x }
+  Ride { x, is_going_right, x_at_last_reversal: x }
 }
 
 // What these turns are worth: each loses a 25th of its full points for every meter from the edge.
@@ -104,7 +116,7 @@ pub spec fn Ride.is_pointing(self, arrow: Arrow) -> Bool {
   }
 }
 
-// The turn that this arrow makes, if it's one that can score.
+// The turn that this arrow starts, if it's one that can score.
 pub spec fn Ride.turn_for(self, arrow: Arrow, crest: Crest) -> Turn? {
   if @is_pointing(arrow) or crest.is_white_water() or not @pace >= 3.5 { return none }
   match arrow {
@@ -116,11 +128,12 @@ pub spec fn Ride.turn_for(self, arrow: Arrow, crest: Crest) -> Turn? {
     } else {
       :top_turn
     }
-    :left | :right => if (@x - @x_at_last_cutback) * @direction() >= 4.0 { :cutback } else { none }
+    :left | :right => if (@x - @x_at_last_reversal) * @direction() >= 4.0 { :cutback } else { none }
   }
 }
 
-// Points the board. If that makes a turn, it's scored by the gap to the edge at this instant.
+// Points the board. A turn up or down the face is scored by the gap to the edge at this instant,
+// and a cutback is left to `advance`.
 pub fn Ride.steer(edit self, arrow: Arrow, on: Wave) {
   claim @turns == old @turns
     or (@turns.last() is some(added)
@@ -129,12 +142,22 @@ pub fn Ride.steer(edit self, arrow: Arrow, on: Wave) {
 
   claim @score() >= (old self).score()
 
-  // Every turn that's made is recorded, provided that the wave has an edge, and nothing else is.
+  // Every turn up or down is recorded, provided that the wave has an edge, and nothing else is.
   claim if (old self).turn_for(arrow, on.crest_at(old @x)) is some(turn)
+      and turn is not :cutback
       and on.gap_to_edge(wave.strip_at(old @x)) is not none {
     @turns.size == old @turns.size + 1 and @turns[old @turns.size].turn == turn
   } else {
     @turns == old @turns
+  }
+
+  // A reversal takes the place of any that's under way, and no other key touches that.
+  claim if @is_going_right == old @is_going_right {
+    identical(@reversal, old @reversal)
+  } else {
+    @reversal is some(begun)
+      and identical(begun.furthest_x, @x)
+      and begun.can_score == ((old self).turn_for(arrow, on.crest_at(old @x)) is some(:cutback))
   }
 
   // The board obeys, and holding a key does nothing more than pressing it.
@@ -147,8 +170,8 @@ pub fn Ride.steer(edit self, arrow: Arrow, on: Wave) {
     if @is_climbing == old @is_climbing { old @lift_at_last_turn } else { @lift },
   )
   claim identical(
-    @x_at_last_cutback,
-    if @is_going_right == old @is_going_right { old @x_at_last_cutback } else { @x },
+    @x_at_last_reversal,
+    if @is_going_right == old @is_going_right { old @x_at_last_reversal } else { @x },
   )
 
   // Steering alone moves the surfer nowhere and gains them no pace, and turning round costs some.
@@ -161,17 +184,20 @@ pub fn Ride.steer(edit self, arrow: Arrow, on: Wave) {
 
   crest = on.crest_at(@x)
   has_control = @pace >= pace_to_score and not crest.is_white_water()
-  gap = on.gap_to_edge(wave.strip_at(@x))
   made = match arrow {
     :up => @start_climb()
     :down => @start_drop(crest)
-    :left | :right => @head(arrow == :right)
+    :left | :right => return @head(arrow == :right, has_control)
   }
 
-  if has_control and made is some(turn) and gap is some(meters) {
-    @turns.push(ScoredTurn { turn, gap: meters })
-    @seconds_since_turn = 0.0
-  }
+  if has_control and made is some(turn) { @record(turn, on) }
+}
+
+// Scores a turn by the gap to the edge from here, if the wave has an edge.
+fn Ride.record(edit self, turn: Turn, on: Wave) {
+  gap = on.gap_to_edge(wave.strip_at(@x)) else return
+  @turns.push(ScoredTurn { turn, gap })
+  @seconds_since_turn = 0.0
 }
 
 fn Ride.start_climb(edit self) -> Turn? {
@@ -189,12 +215,29 @@ fn Ride.start_drop(edit self, crest: Crest) -> Turn? {
   if @lift >= at_the_lip and power_of(crest) > 0.9 { :off_the_lip } else { :top_turn }
 }
 
-fn Ride.head(edit self, is_right: Bool) -> Turn? {
-  if is_right == @is_going_right { return none }
-  run = (@x - @x_at_last_cutback) * @direction()
-  (@is_going_right, @x_at_last_cutback) = (is_right, @x)
-  @pace *= pace_after_cutback
-  if run >= run_between_cutbacks { :cutback } else { none }
+fn Ride.head(edit self, is_right: Bool, has_control: Bool) {
+  if is_right == @is_going_right { return }
+  run = (@x - @x_at_last_reversal) * @direction()
+  (@is_going_right, @x_at_last_reversal) = (is_right, @x)
+  @pace *= pace_after_reversal
+  @reversal = Reversal { furthest_x: @x, can_score: has_control and run >= run_before_cutback }
+}
+
+// Follows a reversal until the board is a meter back, which is its one chance to score.
+fn Ride.come_round(edit self, on: Wave) {
+  reversal = copy @reversal else return
+  back = (@x - reversal.furthest_x) * @direction()
+  if back < 0.0 {
+    @reversal = Reversal { ..reversal, furthest_x: @x }
+  } else if back >= cutback_length {
+    @reversal = none
+    if reversal.can_score and not on.crest_at(@x).is_white_water() { @record(:cutback, on) }
+  }
+}
+
+// How far the board has come from `x`, in the way that it's pointing.
+spec fn Ride.meters_from(self, x: F64) -> F64 {
+  (@x - x) * if @is_going_right { 1.0 } else { -1.0 }
 }
 
 // The claims about pace need limits, for the sake of rounding. These are far beyond any real ride.
@@ -204,12 +247,31 @@ spec fn is_within_limits(pace: F64, crest: Crest) -> Bool {
 
 // Moves on by a tick, and says if that ends the ride.
 pub fn Ride.advance(edit self, on: Wave) -> Ending? {
-  claim @turns == old @turns
+  // A cutback is recorded on the tick that takes the board a meter back, with its gap to the edge
+  // from there, unless that's in white water. Nothing else is.
+  claim if old @reversal is some(begun)
+      and begun.can_score
+      and @meters_from(begun.furthest_x) >= 1.0
+      and not on.crest_at(@x).is_white_water()
+      and on.gap_to_edge(wave.strip_at(@x)) is some(gap) {
+    @turns == old @turns + [ScoredTurn { turn: :cutback, gap }]
+  } else {
+    @turns == old @turns
+  }
+
+  // The meter ends a reversal, whether or not it scored, and only a key starts another. Until then
+  // it keeps the furthest place that the board has been.
+  claim if old @reversal is some(begun) and not @meters_from(begun.furthest_x) >= 1.0 {
+    furthest_x = if @meters_from(begun.furthest_x) < 0.0 { @x } else { begun.furthest_x }
+    @reversal is some(kept) and identical(kept, Reversal { ..begun, furthest_x })
+  } else {
+    @reversal is none
+  }
 
   // Only the player turns the board.
   claim @is_going_right == old @is_going_right and @is_climbing == old @is_climbing
   claim identical(@lift_at_last_turn, old @lift_at_last_turn)
-    and identical(@x_at_last_cutback, old @x_at_last_cutback)
+    and identical(@x_at_last_reversal, old @x_at_last_reversal)
 
   // Nobody falls on an unbroken face, and nobody gets to keep their points by being in white water.
   claim (result == some(:wiped_out)) == (@balance <= 0.0)
@@ -249,6 +311,7 @@ pub fn Ride.advance(edit self, on: Wave) -> Ending? {
   @pace = pace_after(@pace, @lift, lift, crest)
   @lift = lift
   @x += @swing * @pace * tick_seconds
+  @come_round(on)
 
   // There's room to tuck in under a falling lip, but not up beside it.
   is_hit = crest.is_white_water() or (crest.is_broken() and @lift > at_the_lip)

@@ -1,9 +1,9 @@
 import ./sea
 
-// A wave that has broken from x = 0 to 100, and stands steep on the rest. It's never advanced, so
-// the edge stays put. Its white water is `age` ticks old.
-fn wave_with_edge(shoulder_depth: F64 = 2.8, age: Int = 30) -> Wave {
-  seabed = reef.shaped_reef((x, _) => if x <= 100.0 { 2.5 } else { shoulder_depth })
+// A wave that has broken from x = 0 to `edge`, and stands steep on the rest. It's never advanced,
+// so the edge stays put. Its white water is `age` ticks old.
+fn wave_with_edge(shoulder_depth: F64 = 2.8, age: Int = 30, edge: F64 = 100.0) -> Wave {
+  seabed = reef.shaped_reef((x, _) => if x <= edge { 2.5 } else { shoulder_depth })
   var on = wave.broken_at(100.0, 1.6, seabed)
   for _ in 0..age { on.advance(seabed, 0.0) }
   on
@@ -18,14 +18,28 @@ fn riding_at(x: F64, lift: F64, is_climbing: Bool) -> Ride {
     swing: 1.0,
     pitch: if is_climbing { 1.0 } else { -1.0 },
     lift_at_last_turn: if is_climbing { 0.0 } else { 1.0 },
-    x_at_last_cutback: x - 10.0,
+    x_at_last_reversal: x - 10.0,
   }
 }
 
+// The keys are pressed at once, and then there's time for the board to come round.
 fn turns_after(take ride: Ride, arrows: [Arrow]) -> List<ScoredTurn> {
   on = wave_with_edge()
   for arrow in arrows { ride.steer(arrow, on) }
+  for _ in 0..20 { _ = ride.advance(on) }
   ride.turns
+}
+
+// Rides on until the board is first `meters` or more left of the furthest that it gets from here,
+// and returns that furthest point.
+fn Ride.come_back(edit self, meters: F64, on: Wave) -> F64 {
+  var furthest = @x
+  while furthest - @x < meters {
+    expect @advance(on) is none
+    furthest = max(furthest, @x)
+  }
+
+  furthest
 }
 
 fn Ride.pump(edit self, on: Wave) {
@@ -97,7 +111,7 @@ test "a turn is named by where it is on the face, and scored by its gap to the e
   expect turns_after(riding_at(101.0, 0.9, true), [:down])
     == [ScoredTurn { turn: :off_the_lip, gap: 0 }]
   expect turns_after(riding_at(140.0, 0.5, true), [:left])
-    == [ScoredTurn { turn: :cutback, gap: 39 }]
+    == [ScoredTurn { turn: :cutback, gap: 38 }]
 }
 
 // The turn that an arrow makes at this height, after a run from the last turn's height.
@@ -144,6 +158,7 @@ test "a ride's score adds up its turns" {
   var ride = riding_at(106.0, 0.2, false)
   ride.steer(:up, wave_with_edge())
   ride.steer(:left, wave_with_edge())
+  _ = ride.come_back(1.0, wave_with_edge())
   expect ride.score() == 24 + 80
 }
 
@@ -163,7 +178,9 @@ test "every turn of a long ride counts in full, whatever its kind and however of
 
 test "holding a key or wiggling the board earns one turn at most" {
   expect turns_after(riding_at(106.0, 0.2, false), [:up, :up, :down, :up, :down, :up]).size == 1
-  expect turns_after(riding_at(106.0, 0.5, true), [:left, :left, :right, :left, :right]).size == 1
+  expect turns_after(riding_at(106.0, 0.5, true), [:left, :left, :left]).size == 1
+  expect turns_after(riding_at(106.0, 0.5, true), [:left, :left, :right, :left, :right]).is_empty()
+  expect turns_after(riding_at(106.0, 0.5, true), [:left, :right, :left]).is_empty()
   expect turns_after(riding_at(106.0, 0.5, true), [:down, :up]).is_empty()
 }
 
@@ -262,6 +279,20 @@ fn ride_worth_200(x: F64 = 110.0) -> Ride {
   Ride { ..riding_at(x, 0.9, false), pace: 6.0, turns, seconds_since_turn: 5.0 }
 }
 
+// That ride, after a press of ←, once the board has come this far back.
+pub fn ride_coming_back(meters: F64) -> Ride {
+  var ride = ride_worth_200(111.0)
+  ride.steer(:left, wave_with_edge())
+  _ = ride.come_back(meters, wave_with_edge(edge: 104.0))
+  ride
+}
+
+// That ride, `meters` into a cutback, with so little pace that the next tick ends it.
+pub fn ride_stalling(x: F64, meters: F64) -> Ride {
+  reversal = Reversal { furthest_x: x + meters, can_score: true }
+  Ride { ..ride_worth_200(x), is_going_right: false, swing: -1.0, pace: 1.0, reversal }
+}
+
 test "a flick of left and right earns nothing, and each press costs 8% of the pace" {
   on = wave_with_edge()
   var ride = ride_worth_200()
@@ -276,4 +307,56 @@ test "a flick of left and right earns nothing, and each press costs 8% of the pa
   for _ in 0..25 { expect ride.advance(on) is none }
   expect ride.score() == 200 and ride.turns == ride_worth_200().turns
   expect ride.seconds_since_turn > 5.0
+}
+
+test "a cutback is scored once, as the meter is made, by the gap to the edge then" {
+  on = wave_with_edge()
+  later = wave_with_edge(edge: 102.0)
+
+  // From this height, one of the ticks ends between 0.9 and 1 m back.
+  var ride = Ride { ..ride_worth_200(), lift: 0.1 }
+  expect on.gap_to_edge(wave.strip_at(ride.x)) == 9
+
+  ride.steer(:left, on)
+  expect ride.score() == 200
+
+  furthest = ride.come_back(0.9, on)
+  expect furthest > 110.4 and furthest - ride.x < 1.0 and ride.score() == 200
+
+  expect ride.advance(later) is none and furthest - ride.x >= 1.0
+  expect ride.turns.last() == ScoredTurn { turn: :cutback, gap: 6 } and ride.score() == 276
+
+  while furthest - ride.x < 3.0 {
+    ride.steer(:left, later)
+    expect ride.advance(later) is none
+  }
+
+  expect ride.score() == 276 and ride.turns.size == 5
+}
+
+test "a meter that's made in white water, or on a wave with no edge, never scores" {
+  on = wave_with_edge()
+  var ride = ride_coming_back(0.5)
+  _ = ride.come_back(0.6, each(wave_with_edge(edge: 112.0), Wave.new(1.6)))
+  _ = ride.come_back(2.0, on)
+  expect ride.turns == ride_worth_200().turns
+}
+
+test "it's at the meter that the wave needs an edge, and at the key that the board needs pace" {
+  var ride = Ride { ..ride_worth_200(), pace: 3.5, lift: 0.0 }
+  ride.steer(:left, Wave.new(1.6))
+  _ = ride.come_back(1.0, wave_with_edge())
+  expect ride.pace < 3.5 and ride.turns.last() == ScoredTurn { turn: :cutback, gap: 8 }
+}
+
+test "a bottom turn scores while the board comes round, and doesn't cancel the cutback" {
+  var ride = Ride { ..ride_worth_200(111.0), lift: 0.3 }
+  ride.steer(:left, wave_with_edge())
+  expect ride.advance(wave_with_edge()) is none
+
+  ride.steer(:up, wave_with_edge())
+  expect ride.score() == 218
+
+  _ = ride.come_back(1.0, wave_with_edge(edge: 104.0))
+  expect ride.score() == 298
 }
