@@ -178,3 +178,20 @@ test "reefs that once beat the advice can be surfed" {
   play(edit heat, rides: 2)
   expect heat.card.second_best >= 100
 }
+
+test "a player who does just as they're told gets the cutback that they were asked for" {
+  var heat = Heat.new(7)
+  while advice(heat) is not :cut_back {
+    if heat.ticks_left % 8 == 0 { follow_advice(edit heat) }
+    heat.advance()
+  }
+
+  score = current_ride(heat)?.score()
+  follow_advice(edit heat)
+  while current_ride(heat)?.score() == score {
+    expect advice(heat) is not :turn_out
+    heat.advance()
+  }
+
+  expect current_ride(heat)?.turns.last()?.turn == some(:cutback)
+}
