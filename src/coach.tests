@@ -1,4 +1,4 @@
-import ./heat { current_ride, heat_with_ride, paddling_at, pump_for }
+import ./heat { current_ride, heat_with_ride, meters_back, paddling_at, pump_for }
 
 // Does what the advice says, and nothing cleverer.
 pub fn follow_advice(edit heat: Heat) {
@@ -194,4 +194,37 @@ test "a player who does just as they're told gets the cutback that they were ask
   }
 
   expect current_ride(heat)?.turns.last()?.turn == some(:cutback)
+}
+
+// The player reverses as soon as they're asked to, and otherwise looks three times a second.
+test "after a reversal that it asked for, the advice asks for no other until the meter is made" (
+  seed: Int,
+  goes_left: Bool,
+) {
+  set_time_limit(120s)
+  var heat = Heat.new(seed), path = List<F64>()
+  if goes_left {
+    heat = paddling_at(heat, heat.position().0 - 10.0, heat.position().1)
+  }
+
+  while not heat.is_over() {
+    asks_to_reverse = advice(heat) is :cut_back | :turn_out
+    if heat.surfer is :riding(number, ride) {
+      if not path.is_empty() {
+        path.push(ride.x)
+        if meters_back(path, ride.is_going_right) >= 1.0 {
+          path.clear()
+        } else {
+          expect not asks_to_reverse or heat.sea.wave(number).crest_at(ride.x).is_broken()
+        }
+      }
+
+      if asks_to_reverse { path = [ride.x] }
+    } else {
+      path.clear()
+    }
+
+    if asks_to_reverse or heat.ticks_left % 8 == 0 { follow_advice(edit heat) }
+    heat.advance()
+  }
 }
