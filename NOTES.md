@@ -27,6 +27,8 @@
 - A turn scores nothing on a wave with no breaking edge. For a cutback that's judged as the meter is
   made, and there's no second chance.
 - A cutback whose meter is made on the tick that ends the ride counts.
+- After any reversal, even one that can't score, the advice asks for no other until the meter is
+  made, unless the wave has already broken where you are. It still warns of a closeout meanwhile.
 - Drag slows a board that's level or climbing, but never outweighs a drop, even in white water. There
   a climb can stop the board dead.
 - It's safe to be low under a falling lip, but not high beside it. You can't kick out in white water.

@@ -64,6 +64,8 @@ water is shallow, and yellow marks where the last wave broke. The bottom line gi
   leaves the board 1 m back from the furthest that it went, exactly when the press had the pace and
   the run, out of white water, and the board is now out of white water on a wave with an edge.
   Either way it can't score after that. Reversing again cancels it, and ↑ and ↓ don't.
+- **Advice.** On an unbroken face, it never asks for a reversal while the board has yet to come a
+  meter back from the last one. The rest of the advice is only tested.
 - **Endings.** A tick is judged at the place where the surfer began it. If that's an unbroken face
   they don't wipe out, and if it's white water the ride isn't completed. Out of white water, kicking
   out works. Otherwise a ride is completed exactly when the surfer is clear of the break, and is

@@ -71,18 +71,25 @@ fn has_shallows(depth: F64, sea: Sea, x: F64, from_y: F64, to_y: F64) -> Bool {
 }
 
 fn riding_advice(ride: Ride, on: Wave, peak_x: F64) -> Advice {
+  // Another reversal would throw away a cutback, so only a broken wave is a reason to ask for one.
+  claim if ride.is_coming_round() and not on.crest_at(ride.x).is_broken() {
+    result is not :cut_back | :turn_out
+  }
+
   if not ride.can_kick_out(on) { return :hang_on }
   if is_all_steeper(0.86, on, ride.x - 30.0, ride.x + 30.0) { return :kick_out }
 
   gap = on.gap_to_edge(wave.strip_at(ride.x)) else return :pump
   is_heading_out = ride.is_going_right == (ride.x >= peak_x)
   if not is_heading_out {
-    return if gap < 11 or on.crest_at(ride.x).is_broken() { :turn_out } else { :pump }
+    if on.crest_at(ride.x).is_broken() { return :turn_out }
+    return if gap < 11 and not ride.is_coming_round() { :turn_out } else { :pump }
   }
 
   here = on.crest_at(ride.x).steepness()
   ahead = on.crest_at(ride.x + 10.0 * ride.direction()).steepness()
   if ahead > 0.88 { return :race }
+  if ride.is_coming_round() { return :pump }
 
   // A lead is worth keeping if the wall is steep here or ahead, and out in the channel it's too
   // late.

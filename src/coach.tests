@@ -160,6 +160,18 @@ test "on a wave, the advice reads the face ahead, on either arm" {
   expect riding_advice(Ride.new(x, is_right == is_heading_out), on, 150.0) == expected
 }
 
+test "while the board comes round, the advice is to turn again only under a falling lip" {
+  // This has broken up to x = 170, and its lip is still in the air.
+  on = wave.broken_at(150.0, 1.6, reef.shaped_reef((x, _) => if x <= 170.0 { 2.0 } else { 3.6 }))
+  (x, expected) = each((175.0, Advice.pump), (168.0, Advice.turn_out))
+  var ride = Ride.new(x, true)
+  ride.steer(:left, on)
+  expect riding_advice(ride, on, 150.0) == expected
+
+  while ride.x > x - 1.0 { expect ride.advance(on) is none }
+  expect riding_advice(ride, on, 150.0) == :turn_out
+}
+
 test "a closeout is called in time to kick out" {
   var heat = heat_with_ride(seed: 6), warned_ticks = 0
   while current_ride(heat) is not none {

@@ -104,6 +104,9 @@ pub fn power_of(crest: Crest) -> F64 {
   ramp(0.5, 0.9, crest.steepness())
 }
 
+// Whether the board has yet to come a meter back from its last reversal.
+pub fn Ride.is_coming_round(self) -> Bool { @reversal is not none }
+
 pub fn Ride.can_kick_out(self, on: Wave) -> Bool { not on.crest_at(@x).is_white_water() }
 
 // Whether the board already points the way of this arrow.
