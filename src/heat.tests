@@ -286,3 +286,18 @@ test "a ride that ends keeps a cutback that was made on its last tick, and not o
   expect heat.surfer is :towed(tow) and tow.ending is :left_behind
   expect heat.card.rides.size == 1 and (heat.card.total() > 200) == is_made
 }
+
+test "paddling out from near the beach, the surfer isn't carried back by foam that doesn't show" {
+  var heat = paddling_at(Heat.new(0), 150.0, 235.0)
+  while heat.sea.wave(0).crest_at(150.0).y < 215.0 { heat.advance() }
+  expect heat.sea.wave(0).crest_at(150.0).height < 0.2
+
+  for _ in 0..200 {
+    (_, y) = heat.position()
+    heat.press(:up)
+    heat.advance()
+    expect heat.position().1 < y
+  }
+
+  expect heat.sea.wave(0).crest_at(150.0).y > heat.position().1
+}

@@ -61,3 +61,14 @@ test "white water washes the surfer in, and then lets go" {
 
   expect 103.0 < paddler.y < 110.0 and foam.y > paddler.y
 }
+
+test "white water pushes a paddler at 0.3 m high, and passes under them at 0.29 m" {
+  foam = Crest { y: 97.0, depth: 1.5, height: 0.3, broken_for: 9.0 }
+  start = Paddler { ..after_paddling(:up, 40), y: 100.0 }
+  var in_calm = copy start, in_low = copy start, in_high = copy start
+  in_calm.advance(none)
+  in_low.advance(Crest { ..foam, height: 0.29 })
+  in_high.advance(foam)
+  expect in_high.y > 100.0 and in_high.y_speed.is_near(1.488, 0.001)
+  expect in_low == in_calm and in_calm.y < 100.0
+}
