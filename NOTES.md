@@ -4,8 +4,6 @@
 - **What is a "completed" ride?** The spec doesn't say. Here it's one that the surfer ends on their
   feet, by kicking out or by riding until the wave leaves them. A wipeout scores nothing.
 - **How long is a session?** The spec doesn't say. Here it's a heat of four minutes.
-- **Should white water that has died away still push a paddler?** Here it does, all the way to the
-  inshore limit, even once it's too low to see. The alternative is to push only above some height.
 - **Should capital letters work as keys?** Here they don't, so with Caps Lock on, only the arrows,
   Space and Ctrl-C do anything.
 
@@ -34,7 +32,8 @@
 - It's safe to be low under a falling lip, but not high beside it. You can't kick out in white water.
 - A ride is also completed when you run out of pace, leave the side of the reef or near the beach.
 - After a ride you're towed back to where you began. That takes 5 seconds, or 9 after a wipeout.
-- White water pushes a paddler a few meters towards the beach, and does no other harm.
+- White water that's at least 0.3 m high pushes a paddler a few meters towards the beach, and does
+  no other harm. Lower foam passes under a paddler, but is still white water to a rider.
 - Waves are 1.1 to 2.1 m, in sets of three or four. The tide moves 0.4 m either side of its mean.
 - Each arm of a reef ends either in a channel, where the wave fades, or in a closeout.
 - After the results, `r` surfs the same reef again. There and on the title, `n` goes to the next

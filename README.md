@@ -48,6 +48,9 @@ water is shallow, and yellow marks where the last wave broke. The bottom line gi
 - **Catching.** The next wave is caught exactly when it's steep, unbroken and close behind a board
   that's up to speed. A ride starts with no points and sets off away from the peak. How the board
   gets up to speed, which wave is next, and how steep it is just there, are only tested.
+- **Foam.** The next wave pushes a paddler exactly when it's white water of 0.3 m or more, within
+  5 m. Otherwise they move just as they would with no wave there. How high the foam is just there,
+  and which wave is next, are only tested.
 - **Pace.** On every tick of a ride, dropping by a millionth of the face or more gains pace, and
   climbing or staying level loses it. A key press alone never gains any, and a reversal costs some.
   Below 0.1 m/s there may be none to lose, and the proof says only that those leave the board below

@@ -24,6 +24,9 @@ const catching_share = 0.55
 // The part of the face that's steep enough to push, in meters from the crest.
 const catching_reach = 5.0
 
+// Lower white water than this hardly shows, and passes under the board.
+const pushing_height = 0.3
+
 // How far from the sides and the ends of the reef the surfer has to stay.
 const margin = 10.0
 pub const farthest_in = reef.inshore_limit - margin
@@ -53,9 +56,7 @@ pub fn Paddler.advance(edit self, next: Crest?) {
   @stroke_left = max(@stroke_left - tick_seconds, 0.0)
 
   // White water shoves the board in, but more slowly than it rolls, so it always passes.
-  if next is some(crest) and @is_in_white_water(crest) {
-    @y_speed = 0.45 * wave.speed_in(crest.depth)
-  }
+  if next is some(crest) and @is_pushed_by(crest) { @y_speed = 0.45 * wave.speed_in(crest.depth) }
 
   @x = (@x + @x_speed * tick_seconds).clamp(margin, reef.width - margin)
   @y = (@y + @y_speed * tick_seconds).clamp(margin, farthest_in)
@@ -77,8 +78,10 @@ pub proof fn only_high_foam_pushes(paddler: Paddler, crest: Crest) {
   }
 }
 
-pub fn Paddler.is_in_white_water(self, crest: Crest) -> Bool {
-  crest.is_white_water() and 0.0 <= @y - crest.y <= catching_reach
+pub fn Paddler.is_pushed_by(self, crest: Crest) -> Bool {
+  crest.is_white_water()
+    and crest.height >= pushing_height
+    and 0.0 <= @y - crest.y <= catching_reach
 }
 
 // The speed towards the beach that it takes to catch this crest.
