@@ -22,6 +22,13 @@ test "q quits, and the terminal is put back" {
   expect Stdout.out.contains(": 0 points\n")
 }
 
+test "a capital Q quits, and prints the total" {
+  run_as_written()
+  Stdin.after(1s, " Q")
+  Stdin.after(2s, "\x03")  // This ends the test if the Q doesn't.
+  expect main() == 0 and Stdout.out.ends_with(": 0 points\n")
+}
+
 test "Ctrl-C isn't a success" {
   run_as_written()
   Stdin.after(1s, "\x03")

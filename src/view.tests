@@ -1,5 +1,5 @@
 import random
-import ./app { play_until }
+import ./app { Stage, play_until }
 import ./heat { current_ride }
 
 // A game on a terminal that isn't there.
@@ -166,4 +166,22 @@ test "a heat of mashed keys, which strays all over the reef, is drawn to the end
   }
 
   expect game.app.heat.card.total() == game.app.heat.card.rides.sorted().last_items(2).sum()
+}
+
+test "with Caps Lock on, the letter keys still paddle, pause, restart and move on" {
+  (key, arrow) = each(("W", Arrow.up), ("A", Arrow.left), ("S", Arrow.down), ("D", Arrow.right))
+  var game = Game.new()
+  _ = game.type_in(" {key}")
+  expect game.app.heat.surfer is :paddling(paddler)
+    and paddler.is_paddling()
+    and paddler.facing == arrow
+
+  expect game.type_in("P").contains("Reef 2, paused")
+  expect not game.type_in("P").contains("paused")
+
+  for (keys, reef_number, stage) in [("R", 2, Stage.surfing), ("N", 3, Stage.title)] {
+    while game.app.stage is :surfing { game.app.tick() }
+    _ = game.type_in(keys)
+    expect game.app.reef_number == reef_number and game.app.stage == stage
+  }
 }
