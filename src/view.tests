@@ -185,3 +185,23 @@ test "with Caps Lock on, the letter keys still paddle, pause, restart and move o
     expect game.app.reef_number == reef_number and game.app.stage == stage
   }
 }
+
+// What a key does to the game: the screen after it, the surfer, and whether it quit.
+fn outcome(take app: App, key: Char) -> (Text, heat.Surfer, Bool) {
+  var game = Game { app, session: ui.Session.new((40, 8)) }
+  _ = game.screen()
+  screen = game.type_in("{key}")
+  (screen, game.app.heat.surfer, game.session.has_quit())
+}
+
+test "at every stage, every capital does just what its small letter does" {
+  var app = App.new(2)
+  stage = each(Stage.all)
+  if stage is not :title { app.press_space() }
+  if stage is :paused { app.toggle_pause() }
+  while app.stage != stage { app.tick() }
+
+  for letter in "abcdefghijklmnopqrstuvwxyz".chars {
+    expect outcome(app, letter.upper_ascii()) == outcome(app, letter)
+  }
+}
