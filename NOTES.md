@@ -4,8 +4,6 @@
 - **What is a "completed" ride?** The spec doesn't say. Here it's one that the surfer ends on their
   feet, by kicking out or by riding until the wave leaves them. A wipeout scores nothing.
 - **How long is a session?** The spec doesn't say. Here it's a heat of four minutes.
-- **Should capital letters work as keys?** Here they don't, so with Caps Lock on, only the arrows,
-  Space and Ctrl-C do anything.
 
 ## Rules that must always hold
 1. A wave breaks where it's too tall for the water beneath it, counting the tide, and nowhere else.

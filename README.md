@@ -21,7 +21,7 @@ water is shallow, and yellow marks where the last wave broke. The bottom line gi
 | ← → or a d | Paddle along the reef | Cut back |
 | Space | | Kick out, and keep the ride's points |
 
-`p` pauses and shows the whole reef, and `q` quits.
+`p` pauses and shows the whole reef, and `q` quits. Every letter works as a capital too.
 
 - **Sit just outside the break.** Big waves and low tides break further out. You ride away from the
   peak, so the side that you sit on chooses the arm of the reef.

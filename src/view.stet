@@ -19,19 +19,27 @@ table arrow_for(key: Key) -> Arrow? {
   else                 => none
 }
 
+// Caps Lock and Shift both send a capital, with no modifier.
+fn without_capital(key: Key) -> Key {
+  if key is :char(letter) { :char(letter.lower_ascii()) } else { key }
+}
+
 // This runs again after every key or timer, so it changes the state only inside a handler.
 pub fn show(edit app: App, has_color: Bool) {
   ui.intercept_keys(event => {
     :key(key, :plain) = event else return false
-    app.press(arrow_for(key) else return false)
+    match without_capital(key) {
+      :char(' ') => app.press_space()
+      :char('p') => app.toggle_pause()
+      :char('r') => app.surf_again()
+      :char('n') => app.next_reef()
+      :char('q') => ui.quit()
+      other => app.press(arrow_for(other) else return false)
+    }
+
     true
   })
 
-  if ui.is_pressed(:char(' ')) { app.press_space() }
-  if ui.is_pressed(:char('p')) { app.toggle_pause() }
-  if ui.is_pressed(:char('r')) { app.surf_again() }
-  if ui.is_pressed(:char('n')) { app.next_reef() }
-  if ui.is_pressed(:char('q')) { ui.quit() }
   if app.stage is :surfing and ui.every("tick", tick_time) { app.catch_up(ui.elapsed()) }
 
   ui.canvas((edit frame) => draw(edit frame, app, has_color))
