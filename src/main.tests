@@ -49,9 +49,18 @@ test "it says so if there's no terminal" {
 
 test "a number chooses the reef" {
   run_as_written()
-  Env.arguments = ["4294967295"]
+  Env.arguments = ["4294967294"]
   Stdin.after(1s, "nq")
-  expect main() == 0 and Stdout.out.contains("Reef 4294967296: 0 points")
+  expect main() == 0 and Stdout.out.contains("Reef 4294967295: 0 points")
+}
+
+test "the reef after the last is reef 0" {
+  run_as_written()
+  Env.arguments = ["4294967295"]
+  Stdin.after(1s, "n")
+  Stdin.after(2s, "q")
+  expect main() == 0 and Stdout.out.ends_with("Reef 0: 0 points\n")
+  expect Stdout.out.contains("·  Reef 0")
 }
 
 test "with no number, each run has a reef of its own" {
