@@ -8,10 +8,13 @@ import ./timing { Metronome }
 // How many ticks the board's track lasts.
 const track_length = 40
 
+// The command line takes this type too, so the player can come back to any reef that they're given.
+pub type ReefNumber = u32
+
 pub type Stage = title | surfing | paused | results
 
 pub type App {
-  pub readonly reef_number: Int,
+  pub readonly reef_number: ReefNumber,
   pub readonly heat: Heat,
   pub readonly camera: Camera,
   pub readonly stage: Stage = :title,
@@ -35,7 +38,7 @@ pub type App {
     if old @stage is :paused { identical(@heat, old @heat) }
   }
 
-pub fn App.new(reef_number: Int) -> App {
+pub fn App.new(reef_number: ReefNumber) -> App {
   heat = Heat.new(reef_number)
   App { reef_number, camera: Camera.on(heat), heat }
 }

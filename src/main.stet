@@ -6,12 +6,12 @@ import io
 import screen_io { ScreenIo }
 import terminal
 import extra/term_ui as ui
-import ./app { App }
+import ./app { App, ReefNumber }
 import ./view
 
 // Pick a wave, paddle into it and surf along its breaking edge.
 data Options {
-  reef: u32?,  // the number of the reef to surf, which is otherwise random
+  reef: ReefNumber?,  // the number of the reef to surf, which is otherwise random
 }
 
 Options is cli.Cli { reef as "REEF" }
@@ -39,7 +39,7 @@ fn run_on_screen(edit app: App) -> ui.Ending {
 
 fn main() -> u8 {
   options = cli.read<Options>("surf") catch e { return cli.report(e) }
-  var app = App.new(if options.reef is some(number) { number } else { Random.below(random_reefs) })
+  var app = App.new(options.reef else ReefNumber(Random.below(random_reefs)))
   ending = run_on_screen(edit app) catch e {
     return io.report(1, "surf: can't use the terminal: {e}")
   }
