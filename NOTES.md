@@ -35,4 +35,5 @@
 - Waves are 1.1 to 2.1 m, in sets of three or four. The tide moves 0.4 m either side of its mean.
 - Each arm of a reef ends either in a channel, where the wave fades, or in a closeout.
 - After the results, `r` surfs the same reef again. There and on the title, `n` goes to the next
-  reef. Nothing is saved, and the current heat's total is printed on the way out.
+  reef, which after 4294967295 is 0. Nothing is saved, and the current heat's total is printed on
+  the way out.

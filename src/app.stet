@@ -89,6 +89,7 @@ pub fn App.surf_again(edit self) {
   if @stage is :results { self = App { ..App.new(@reef_number), stage: :surfing } }
 }
 
+// After the last reef comes reef 0.
 pub fn App.next_reef(edit self) {
-  if @stage is :title | :results { self = App.new(@reef_number + 1) }
+  if @stage is :title | :results { self = App.new(@reef_number +% 1) }
 }
