@@ -1,5 +1,5 @@
 import random
-import ./ride { ride_coming_back, ride_stalling }
+import ./ride { ride_half_way_back, ride_stalling }
 
 // Paddles for every wave that comes near, and back to the lineup after each, until one is caught.
 // The surfer starts `along` meters to the right of the lineup.
@@ -272,7 +272,7 @@ test "in an erratic ride, a cutback counts once, just when the board is first a 
 }
 
 test "kicking out before the meter is made leaves the ride without its cutback" {
-  var heat = with_ride(heat_with_ride(), ride_coming_back(0.5))
+  var heat = with_ride(heat_with_ride(), ride_half_way_back())
   heat.kick_out()
   expect heat.card.rides == [200]
 }

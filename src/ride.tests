@@ -279,11 +279,11 @@ fn ride_worth_200(x: F64 = 110.0) -> Ride {
   Ride { ..riding_at(x, 0.9, false), pace: 6.0, turns, seconds_since_turn: 5.0 }
 }
 
-// That ride, after a press of ←, once the board has come this far back.
-pub fn ride_coming_back(meters: F64) -> Ride {
-  var ride = ride_worth_200(111.0)
+// That ride, after a press of ←, once the board has come half a meter back.
+pub fn ride_half_way_back() -> Ride {
+  var ride = ride_worth_200()
   ride.steer(:left, wave_with_edge())
-  _ = ride.come_back(meters, wave_with_edge(edge: 104.0))
+  _ = ride.come_back(0.5, wave_with_edge())
   ride
 }
 
@@ -325,18 +325,19 @@ test "a cutback is scored once, as the meter is made, by the gap to the edge the
 
   expect ride.advance(later) is none and furthest - ride.x >= 1.0
   expect ride.turns.last() == ScoredTurn { turn: :cutback, gap: 6 } and ride.score() == 276
+  expect ride.seconds_since_turn == 0.0
 
   while furthest - ride.x < 3.0 {
     ride.steer(:left, later)
     expect ride.advance(later) is none
   }
 
-  expect ride.score() == 276 and ride.turns.size == 5
+  expect ride.score() == 276 and ride.turns.size == 5 and ride.seconds_since_turn > 0.2
 }
 
 test "a meter that's made in white water, or on a wave with no edge, never scores" {
   on = wave_with_edge()
-  var ride = ride_coming_back(0.5)
+  var ride = ride_half_way_back()
   _ = ride.come_back(0.6, each(wave_with_edge(edge: 112.0), Wave.new(1.6)))
   _ = ride.come_back(2.0, on)
   expect ride.turns == ride_worth_200().turns
