@@ -1,10 +1,5 @@
 # Notes
 
-## Open questions
-- **What is a "completed" ride?** The spec doesn't say. Here it's one that the surfer ends on their
-  feet, by kicking out or by riding until the wave leaves them. A wipeout scores nothing.
-- **How long is a session?** The spec doesn't say. Here it's a heat of four minutes.
-
 ## Rules that must always hold
 1. A wave breaks where it's too tall for the water beneath it, counting the tide, and nowhere else.
 2. Waves slow and steepen as the water gets shallower.
@@ -16,6 +11,9 @@
 8. No cutback scores unless the board really went a meter back, and none scores twice.
 
 ## Other rules
+- A completed ride is one that the surfer ends on their feet, by kicking out or by riding until the
+  wave leaves them. A wipeout isn't one, and scores nothing.
+- A session is a heat of four minutes.
 - A ride that's under way when time runs out may be finished, and counts. Quitting abandons it.
 - A ride's score is the sum of its turns, so a ride without turns is completed with 0.
 - A turn's key press needs some pace, out of white water. A top or bottom turn also needs 30% of the

@@ -8,7 +8,8 @@ four minutes make your total.
     tmp/main        # a random reef
     tmp/main 6      # reef 6, with the same waves and tide every time
 
-It's best at 80 by 24 or larger, with 24-bit color. It also works with 256 colors, or none.
+It's best at 80 by 24 or larger, with 24-bit color. It also works with 256 colors, or none. Keys
+can lag in a very large terminal, such as 480 by 135.
 
 ## How to play
 You look out to sea from the beach side, and the chart on the right shows the reef from above. Pale
