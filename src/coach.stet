@@ -30,6 +30,13 @@ const paddling_distance = 12.0
 const depth_lost_paddling = 0.45
 
 pub fn advice(heat: Heat) -> Advice {
+  // Another reversal would throw away a cutback, so only a broken wave is a reason to ask for one.
+  claim if heat.surfer is :riding(number, ride)
+      and ride.is_coming_round()
+      and not heat.sea.wave(number).crest_at(ride.x).is_broken() {
+    result is not :cut_back | :turn_out
+  }
+
   match heat.surfer {
     :paddling(paddler) => paddling_advice(paddler, heat.sea)
     :riding(number, ride) => riding_advice(ride, heat.sea.wave(number), heat.sea.seabed.peak.0)
@@ -71,11 +78,6 @@ fn has_shallows(depth: F64, sea: Sea, x: F64, from_y: F64, to_y: F64) -> Bool {
 }
 
 fn riding_advice(ride: Ride, on: Wave, peak_x: F64) -> Advice {
-  // Another reversal would throw away a cutback, so only a broken wave is a reason to ask for one.
-  claim if ride.is_coming_round() and not on.crest_at(ride.x).is_broken() {
-    result is not :cut_back | :turn_out
-  }
-
   if not ride.can_kick_out(on) { return :hang_on }
   if is_all_steeper(0.86, on, ride.x - 30.0, ride.x + 30.0) { return :kick_out }
 

@@ -158,7 +158,8 @@ pub fn Ride.steer(edit self, arrow: Arrow, on: Wave) {
   claim if @is_going_right == old @is_going_right {
     identical(@reversal, old @reversal)
   } else {
-    @reversal is some(begun)
+    @is_coming_round()
+      and @reversal is some(begun)
       and identical(begun.furthest_x, @x)
       and begun.can_score == ((old self).turn_for(arrow, on.crest_at(old @x)) is some(:cutback))
   }
@@ -266,7 +267,9 @@ pub fn Ride.advance(edit self, on: Wave) -> Ending? {
   // it keeps the furthest place that the board has been.
   claim if old @reversal is some(begun) and not @meters_from(begun.furthest_x) >= 1.0 {
     furthest_x = if @meters_from(begun.furthest_x) < 0.0 { @x } else { begun.furthest_x }
-    @reversal is some(kept) and identical(kept, Reversal { ..begun, furthest_x })
+    @is_coming_round()
+      and @reversal is some(kept)
+      and identical(kept, Reversal { ..begun, furthest_x })
   } else {
     @reversal is none
   }
