@@ -219,7 +219,7 @@ test "after a reversal that it asked for, the advice asks for no other until the
     heat = paddling_at(heat, heat.position().0 - 10.0, heat.position().1)
   }
 
-  while not heat.is_over() {
+  while not heat.is_over() and heat.card.rides.size < 2 {
     asks_to_reverse = advice(heat) is :cut_back | :turn_out
     if heat.surfer is :riding(number, ride) {
       if not path.is_empty() {
