@@ -7,14 +7,21 @@
 4. Dropping down the face gives me pace, and climbing it costs me pace.
 5. A turn nearer the breaking edge never scores less than the same turn further away.
 6. My total is the sum of my two highest completed rides, so nothing I try later can lower it.
-7. Every reef that I'm given can be surfed by following the advice.
+7. Every reef that I'm given can be surfed by following the advice. Against any rival, that still
+   gets me two scoring rides.
 8. No cutback scores unless the board really went a meter back, and none scores twice.
+9. No wave is ridden by both me and the rival, and nobody catches one while the other's call on it
+   stands.
+10. The rival plays fair: its total is the sum of its two highest completed rides, really ridden, and
+    it never changes the sea or my ride.
+11. The same reef, rival and keys at the same ticks give the same heat.
 
 ## Other rules
 - A completed ride is one that the surfer ends on their feet, by kicking out or by riding until the
   wave leaves them. A wipeout isn't one, and scores nothing.
 - A session is a heat of four minutes.
-- A ride that's under way when time runs out may be finished, and counts. Quitting abandons it.
+- A ride that's under way when time runs out may be finished, and counts, whether it's mine or the
+  rival's. Quitting abandons it. The tick that runs the clock out is the last that can catch a wave.
 - A ride's score is the sum of its turns, so a ride without turns is completed with 0.
 - A turn's key press needs some pace, out of white water. A top or bottom turn also needs 30% of the
   face since the last one, and a cutback 4 m since the last reversal, whether or not those scored.
@@ -33,5 +40,15 @@
 - Waves are 1.1 to 2.1 m, in sets of three or four. The tide moves 0.4 m either side of its mean.
 - Each arm of a reef ends either in a channel, where the wave fades, or in a closeout.
 - After the results, `r` surfs the same reef again. There and on the title, `n` goes to the next
-  reef, which after 4294967295 is 0. Nothing is saved, and the current heat's total is printed on
-  the way out.
+  reef, which after 4294967295 is 0. Both keep the choice of rival. Nothing is saved.
+- The current heat's totals are printed on the way out, with the name of that heat's rival. On the
+  title, that's the heat which Space would start.
+- Over reefs 0 to 99, a player who follows the advice beats the novice at least 80 times, the club
+  surfer 30 to 70 times, and the pro at most 20.
+- Paddling towards the beach, for a call, lasts as long as the stroke: 0.6 s from the last ↓.
+- The holder has one call at a time. It stands even if they stop paddling or the wave breaks, until
+  the crest passes them or they catch a wave. The other can catch it from the tick after it passes.
+- If we catch different waves on the same tick, the holder hands over priority. If both tows end on
+  the same tick, the holder keeps it.
+- Whenever my next wave is one that the rival has caught or called, the advice says so and nothing
+  else. After the horn, it gives no advice about catching waves.
