@@ -24,13 +24,14 @@ pub type App {
   // Nothing that happens during a heat, or a pause in it, lowers its total or changes the reef.
   claim every method {
     if old @stage is :surfing | :paused {
-      @reef_number == old @reef_number and @heat.card.total() >= (old @heat.card).total()
+      @reef_number == old @reef_number
+        and @heat.player.card.total() >= (old @heat.player.card).total()
     }
   }
   // A heat is left only for its results, and only once time is up and the last ride has ended.
   claim every method {
     if old @stage is :surfing | :paused and @stage is not :surfing | :paused {
-      @stage is :results and @heat.ticks_left == 0 and @heat.surfer is not :riding(_, _)
+      @stage is :results and @heat.ticks_left == 0 and @heat.player.surfer is not :riding(_, _)
     }
   }
   // A pause stops everything.
@@ -57,7 +58,7 @@ pub fn App.tick(edit self) {
 }
 
 fn App.extend_track(edit self) {
-  :riding(_, ride) = @heat.surfer else return @track.clear()
+  :riding(_, ride) = @heat.player.surfer else return @track.clear()
   @track.push(Mark { x: ride.x, lift: ride.lift })
   if @track.size > track_length { _ = @track.remove(0) }
 }

@@ -42,19 +42,19 @@ test "the results wait for a ride that's under way at the horn" {
 
   app.press_space()
   app.tick()
-  expect app.stage is :results and app.heat.card.rides == [0]
+  expect app.stage is :results and app.heat.player.card.rides == [0]
 }
 
 test "after the results, the same reef or the next begins afresh" {
   var app = App.new(123_456)
   play_until(edit app, now => now.stage is :results)
-  expect app.heat.card.total() > 0
+  expect app.heat.player.card.total() > 0
 
   is_again = each(true, false)
   if is_again { app.surf_again() } else { app.next_reef() }
   fresh = Heat.new(if is_again { 123_456 } else { 123_457 })
   expect app.stage == if is_again { Stage.surfing } else { Stage.title }
-  expect app.heat.card.rides.is_empty() and app.heat.ticks_left == fresh.ticks_left
+  expect app.heat.player.card.rides.is_empty() and app.heat.ticks_left == fresh.ticks_left
   expect app.heat.sea.seabed == fresh.sea.seabed and app.heat.sea.waves == fresh.sea.waves
   expect app.heat.sea.tide() == fresh.sea.tide()
 }

@@ -16,7 +16,7 @@ pub data Camera { x: F64, y: F64, closeness: F64 }
 
 pub fn Camera.on(heat: Heat) -> Camera {
   (x, y) = heat.position()
-  :riding(number, ride) = heat.surfer else return Camera { x, y, closeness: 0.0 }
+  :riding(number, ride) = heat.player.surfer else return Camera { x, y, closeness: 0.0 }
 
   // It holds the crest still, so that it's the surfer who is seen to rise and fall.
   Camera { x, y: heat.sea.wave(number).crest_at(ride.x).y + 8.0, closeness: 1.0 }

@@ -31,7 +31,7 @@ const rides_per_line = 8
 pub fn draw(edit frame: Frame, app: App, center: Int) {
   match app.stage {
     :title => card(edit frame, "JUST AHEAD OF THE BREAK  ·  Reef {app.reef_number}", instructions)
-    :results => card(edit frame, "TIME  ·  Reef {app.reef_number}", results(app.heat.card))
+    :results => card(edit frame, "TIME  ·  Reef {app.reef_number}", results(app.heat.player.card))
     :paused => banner(
       edit frame,
       frame.columns / 2,
@@ -43,8 +43,11 @@ pub fn draw(edit frame: Frame, app: App, center: Int) {
 }
 
 fn callout(app: App) -> Text? {
-  if app.heat.surfer is :towed(tow) and not tow.is_moving() { return "{ending_words(tow.ending)}" }
-  :riding(_, ride) = app.heat.surfer else return none
+  if app.heat.player.surfer is :towed(tow) and not tow.is_moving() {
+    return "{ending_words(tow.ending)}"
+  }
+
+  :riding(_, ride) = app.heat.player.surfer else return none
   if coach.advice(app.heat) is :kick_out { return "CLOSING OUT! Press Space" }
   if ride.seconds_since_turn > callout_seconds { return none }
   scored = try ride.turns.last()

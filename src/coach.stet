@@ -31,13 +31,13 @@ const depth_lost_paddling = 0.45
 
 pub fn advice(heat: Heat) -> Advice {
   // Another reversal would throw away a cutback, so only a broken wave is a reason to ask for one.
-  claim if heat.surfer is :riding(number, ride)
+  claim if heat.player.surfer is :riding(number, ride)
       and ride.is_coming_round()
       and not heat.sea.wave(number).crest_at(ride.x).is_broken() {
     result is not :cut_back | :turn_out
   }
 
-  match heat.surfer {
+  match heat.player.surfer {
     :paddling(paddler) => paddling_advice(paddler, heat.sea)
     :riding(number, ride) => riding_advice(ride, heat.sea.wave(number), heat.sea.seabed.peak.0)
     :towed(_) => :rest

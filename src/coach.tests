@@ -22,9 +22,11 @@ pub fn follow_advice(edit heat: Heat) {
 
 // A player who looks at the screen three times a second.
 fn play(edit heat: Heat, rides: Size, goes_left: Bool = false) {
-  while not heat.is_over() and heat.card.rides.size < rides {
+  while not heat.is_over() and heat.player.card.rides.size < rides {
     follow_advice(edit heat)
-    if goes_left and heat.surfer is :paddling(paddler) and paddler.x > heat.sea.seabed.peak.0 {
+    if goes_left
+        and heat.player.surfer is :paddling(paddler)
+        and paddler.x > heat.sea.seabed.peak.0 {
       heat.press(:left)
     }
 
@@ -45,14 +47,14 @@ test "following the advice gets two good rides on either arm of any reef" (
   set_time_limit(120s)
   var heat = Heat.new(seed)
   play(edit heat, rides: 2, goes_left: goes_left)
-  expect heat.card.second_best >= 100
+  expect heat.player.card.second_best >= 100
 }
 
 test "following the advice gets two good rides on both arms of the first hundred reefs" {
   set_time_limit(120s)
   var heat = Heat.new(each(0..100))
   play(edit heat, rides: 2, goes_left: each(false, true))
-  expect heat.card.second_best >= 100
+  expect heat.player.card.second_best >= 100
 }
 
 test "the advice is to wait only where the next wave can be caught" {
@@ -179,7 +181,7 @@ test "a closeout is called in time to kick out" {
     pump_for(edit heat, 1)
   }
 
-  expect heat.surfer is :towed(tow) and tow.ending is :wiped_out
+  expect heat.player.surfer is :towed(tow) and tow.ending is :wiped_out
   expect warned_ticks >= 35
 }
 
@@ -188,7 +190,7 @@ test "a closeout is called in time to kick out" {
 test "reefs that once beat the advice can be surfed" {
   var heat = Heat.new(each(245, 554, 1059, 1343, 1714, 2115))
   play(edit heat, rides: 2)
-  expect heat.card.second_best >= 100
+  expect heat.player.card.second_best >= 100
 }
 
 test "a player who does just as they're told gets the cutback that they were asked for" {
@@ -219,9 +221,9 @@ test "after a reversal that it asked for, the advice asks for no other until the
     heat = paddling_at(heat, heat.position().0 - 10.0, heat.position().1)
   }
 
-  while not heat.is_over() and heat.card.rides.size < 2 {
+  while not heat.is_over() and heat.player.card.rides.size < 2 {
     asks_to_reverse = advice(heat) is :cut_back | :turn_out
-    if heat.surfer is :riding(number, ride) {
+    if heat.player.surfer is :riding(number, ride) {
       if not path.is_empty() {
         path.push(ride.x)
         if meters_back(path, ride.is_going_right) >= 1.0 {
@@ -250,5 +252,5 @@ test "alone, the same keys at the same ticks give the rides that they always hav
   )
   var heat = Heat.new(seed)
   play(edit heat, rides: 99)
-  expect "{heat.card.rides}" == rides and heat.sea.ticks == last_tick
+  expect "{heat.player.card.rides}" == rides and heat.sea.ticks == last_tick
 }

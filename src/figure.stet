@@ -32,7 +32,7 @@ const on_jet_ski = ["  h  h ", "  v  s ", "bbbhhhh", "ww hhh "]
 pub data Mark { x: F64, lift: F64 }
 
 pub fn draw(edit picture: Picture, heat: Heat, track: [Mark], lens: Lens) {
-  if heat.surfer is :riding(number, _) {
+  if heat.player.surfer is :riding(number, _) {
     for age, mark in track.reversed() {
       y = heat.sea.wave(number).crest_at(mark.x).y + (1.0 - mark.lift) * face_length
       (column, row) = place(heat, lens, mark.x, y)
@@ -42,7 +42,7 @@ pub fn draw(edit picture: Picture, heat: Heat, track: [Mark], lens: Lens) {
 
   (x, y) = heat.position()
   at = place(heat, lens, x, y)
-  match heat.surfer {
+  match heat.player.surfer {
     :paddling(paddler) => {
       stamp(edit picture, paddling_pose(paddler, heat.sea.ticks), at, paddler.facing is :left)
     }

@@ -1,8 +1,9 @@
 // The lines of text around the picture: the score above it, and readings and advice below.
 import extra/tui { Frame, Style }
 import ./coach
+import ./competitor { Tow }
 import ./curves { ramp }
-import ./heat { Heat, Tow }
+import ./heat { Heat }
 import ./paddler { Paddler, speed_to_catch }
 import ./ride { Ending, Ride }
 import ./sea { Sea }
@@ -30,7 +31,7 @@ pub fn draw(edit frame: Frame, heat: Heat) {
   draw_score(edit frame, heat)
 
   frame.put(1, frame.rows - 2, "", value_style)
-  match heat.surfer {
+  match heat.player.surfer {
     :paddling(paddler) => paddling_readings(edit frame, paddler, heat.sea)
     :riding(number, ride) => riding_readings(edit frame, ride, heat.sea.wave(number))
     :towed(tow) => tow_readings(edit frame, tow)
@@ -50,7 +51,8 @@ fn draw_score(edit frame: Frame, heat: Heat) {
   clock_style = if seconds <= 30 { urgent_style } else { value_style }
   frame.put(0, 0, " {seconds / 60}:{(seconds % 60).zero_pad(2)} ", clock_style)
   frame.append("  ", value_style)
-  reading(edit frame, "Total", "{heat.card.total()} = {heat.card.best} + {heat.card.second_best}")
+  card = heat.player.card
+  reading(edit frame, "Total", "{card.total()} = {card.best} + {card.second_best}")
 
   tide = heat.sea.tide().round_to(1)
   trend = if heat.sea.is_tide_rising() { "rising" } else { "falling" }

@@ -1,68 +1,34 @@
-// One session: the sea, the surfer, the clock and the scorecard.
-import ./curves { mix, smooth_ramp }
-import ./paddler { Arrow, Paddler }
-import ./ride { Ending, Ride, worth }
-import ./scoring { Scorecard }
+// One session: the sea, the clock and who is surfing.
+import ./competitor { Competitor }
+import ./paddler { Arrow }
 import ./sea { Sea }
-import ./timing { tick_seconds, ticks_per_second }
-import ./wave { Wave }
+import ./timing { ticks_per_second }
 
 pub const heat_ticks = 240 * ticks_per_second
 
 // The sea gets a head start, so that the first set is already in sight.
 const head_start_ticks = 9 * ticks_per_second
 
-// The lineup is where the surfer starts, in meters from the peak.
-const lineup_offset = (5.0, -18.0)
-
-// After a ride, the surfer is towed back to the lineup. A fall costs more of the heat.
-const tow_seconds = 5.0
-const tow_seconds_after_wipeout = 9.0
-const tow_travel_seconds = 3.0
-
-pub data Tow { from: (F64, F64), ending: Ending, ride_score: Size, seconds_left: F64 }
-
-pub fn Tow.is_moving(self) -> Bool { @seconds_left < tow_travel_seconds }
-
-pub type Surfer = paddling(Paddler) | riding(wave_number: Int, Ride) | towed(Tow)
-
 pub type Heat {
   pub readonly sea: Sea,
-  pub readonly surfer: Surfer,
-  pub readonly card: Scorecard,
+  pub readonly player: Competitor,
   pub readonly ticks_left: Size,
 }
 
-// The rides on the card after the surfer goes from `before` to `after`. A ride is added when it
-// ends in anything but a wipeout, with the score that it ended on, and nothing else is.
-spec fn is_card_right(before: Heat, after: Heat) -> Bool {
-  if before.surfer is :riding(_, _) and after.surfer is not :riding(_, _) {
-    after.surfer is :towed(tow)
-      and after.card.rides
-        == if tow.ending is :wiped_out {
-          before.card.rides
-        } else {
-          before.card.rides + [tow.ride_score]
-        }
-  } else {
-    after.card.rides == before.card.rides
-  }
-}
-
 // These are for claims, which can't make a call that edits.
-fn steered(take ride: Ride, arrow: Arrow, on: Wave) -> Ride {
-  ride.steer(arrow, on)
-  ride
+fn pressed(take competitor: Competitor, arrow: Arrow, sea: Sea) -> Competitor {
+  competitor.press(arrow, sea)
+  competitor
 }
 
-fn ridden(take ride: Ride, on: Wave) -> (Ride, Ending?) {
-  ending = ride.advance(on)
-  (ride, ending)
+fn kicked_out(take competitor: Competitor, sea: Sea) -> Competitor {
+  competitor.kick_out(sea)
+  competitor
 }
 
-fn paddled(take paddler: Paddler, sea: Sea) -> (Paddler, Int?) {
-  caught = paddle(edit paddler, sea)
-  (paddler, caught)
+fn advanced(take competitor: Competitor, sea: Sea) -> Competitor {
+  competitor.advance(sea)
+  competitor
 }
 
 fn a_tick_later(take sea: Sea) -> Sea {
@@ -71,153 +37,45 @@ fn a_tick_later(take sea: Sea) -> Sea {
 }
 
 pub fn Heat.new(seed: Int) -> Heat {
-  claim result.card.rides.is_empty()
+  claim result.player.card.rides.is_empty()
 
   var sea = Sea.new(seed)
   for _ in 0..head_start_ticks { sea.advance() }
-  surfer = Surfer.paddling(in_lineup(sea))
-  Heat { sea, surfer, card: Scorecard.new(), ticks_left: heat_ticks }
-}
-
-fn in_lineup(sea: Sea) -> Paddler {
-  (x, y) = sea.seabed.peak
-  Paddler { x: x + lineup_offset.0, y: y + lineup_offset.1 }
+  Heat { player: Competitor.new(sea), sea, ticks_left: heat_ticks }
 }
 
 // A ride that's under way at the horn may be finished.
-pub fn Heat.is_over(self) -> Bool { @ticks_left == 0 and @surfer is not :riding(_, _) }
+pub fn Heat.is_over(self) -> Bool { @ticks_left == 0 and not @player.is_riding() }
 
-pub fn Heat.position(self) -> (F64, F64) {
-  match @surfer {
-    :paddling(paddler) => (paddler.x, paddler.y)
-    :riding(number, ride) => position_on(@sea.wave(number), ride)
-    :towed(tow) => {
-      home = in_lineup(@sea)
-      share = smooth_ramp(tow_travel_seconds, 0.0, tow.seconds_left)
-      (mix(tow.from.0, home.x, share), mix(tow.from.1, home.y, share))
-    }
-  }
-}
-
-fn position_on(on: Wave, ride: Ride) -> (F64, F64) {
-  (ride.x, on.crest_at(ride.x).y + (1.0 - ride.lift) * wave.face_length)
-}
+// Where the player is.
+pub fn Heat.position(self) -> (F64, F64) { @player.position(@sea) }
 
 pub fn Heat.press(edit self, arrow: Arrow) {
-  claim is_card_right(old self, self)
   claim identical(@sea, old @sea) and @ticks_left == old @ticks_left
+  claim identical(@player, pressed(old @player, arrow, @sea))
 
-  // A ride is steered on the wave that it caught, so that's the edge which its turns are scored by.
-  claim if old @surfer is :riding(number, before) {
-    @surfer is :riding(same, after)
-      and same == number
-      and identical(after, steered(before, arrow, @sea.wave(number)))
-  } else {
-    @surfer is not :riding(_, _)
-  }
-
-  // No key shortens a tow.
-  claim if old @surfer is :towed(_) { identical(self, old self) }
-
-  match edit @surfer {
-    :paddling(paddler) => paddler.stroke(arrow)
-    :riding(number, ride) => ride.steer(arrow, @sea.wave(number))
-    :towed(_) => {}
-  }
+  @player.press(arrow, @sea)
 }
 
 pub fn Heat.kick_out(edit self) {
-  claim is_card_right(old self, self)
   claim identical(@sea, old @sea) and @ticks_left == old @ticks_left
+  claim identical(@player, kicked_out(old @player, @sea))
 
-  // It always works on a wave, except in white water.
-  claim if old @surfer is :riding(number, ride)
-      and not @sea.wave(number).crest_at(ride.x).is_white_water() {
-    @surfer is :towed(tow) and tow.ending is :kicked_out and tow.ride_score == worth(ride.turns)
-  } else {
-    identical(self, old self)
-  }
-
-  if @surfer is :riding(number, ride) and ride.can_kick_out(@sea.wave(number)) {
-    @end_ride(:kicked_out, ride.score())
-  }
+  @player.kick_out(@sea)
 }
 
 pub fn Heat.advance(edit self) {
-  claim is_card_right(old self, self)
   claim if (old self).is_over() { identical(self, old self) }
 
   // The sea and the clock go their own way, whatever the surfer does.
   claim (old self).is_over()
     or (identical(@sea, a_tick_later(old @sea)) and @ticks_left == max(old @ticks_left - 1, 0))
 
-  // A ride stays on its wave, and is never cut short, even by the horn.
-  claim if old @surfer is :riding(number, before) {
-    (after, ending) = ridden(before, @sea.wave(number))
-    match @surfer {
-      :riding(same, ride) => ending is none and same == number and identical(ride, after)
-      :towed(tow) => ending == some(tow.ending) and tow.ride_score == worth(after.turns)
-      :paddling(_) => false
-    }
-  }
-
-  // A paddler stands up just when they catch a wave, on that wave and where they were.
-  claim if old @surfer is :paddling(before) and not (old self).is_over() {
-    (after, caught) = paddled(before, @sea)
-    match @surfer {
-      :paddling(paddler) => caught is none and identical(paddler, after)
-      :riding(number, ride) => caught == some(number) and identical(ride.x, after.x)
-      :towed(_) => false
-    }
-  }
-
-  // A ride starts from paddling, with no points, and sets off away from the peak.
-  claim if old @surfer is not :riding(_, _) and @surfer is :riding(_, ride) {
-    old @surfer is :paddling(_)
-      and ride.turns.is_empty()
-      and ride.is_going_right == (ride.x >= @sea.seabed.peak.0)
-  }
+  // A ride is never cut short, even by the horn.
+  claim (old self).is_over() or identical(@player, advanced(old @player, @sea))
 
   if @is_over() { return }
   @ticks_left = max(@ticks_left - 1, 0)
   @sea.advance()
-  match edit @surfer {
-    :paddling(paddler) => if paddle(edit paddler, @sea) is some(number) {
-      @surfer =
-        :riding(number, Ride.new(paddler.x, is_going_right: paddler.x >= @sea.seabed.peak.0))
-    }
-    :riding(number, ride) => if ride.advance(@sea.wave(number)) is some(ending) {
-      @end_ride(ending, ride.score())
-    }
-    :towed(tow) => {
-      tow.seconds_left -= tick_seconds
-      if tow.seconds_left <= 0.0 { @surfer = :paddling(in_lineup(@sea)) }
-    }
-  }
-}
-
-// Moves the paddler on by a tick. Returns the number of the wave that they catch, if they do.
-fn paddle(edit paddler: Paddler, sea: Sea) -> Int? {
-  // A wave is caught just when it's steep, unbroken and close behind a board that's up to speed.
-  claim if sea.next_wave_at(old paddler.x, old paddler.y) is some(number) {
-    crest = sea.wave(number).crest_at(paddler.x)
-    is_caught = not crest.is_broken()
-      and crest.steepness() >= 0.72
-      and 0.0 <= paddler.y - crest.y <= 5.0
-      and paddler.y_speed >= 0.55 * wave.speed_in(crest.depth)
-    if is_caught { result == some(number) } else { result is none }
-  } else {
-    result is none
-  }
-
-  next = sea.next_wave_at(paddler.x, paddler.y)
-  paddler.advance(next.map(number => sea.wave(number).crest_at(paddler.x)))
-  number = try next
-  if paddler.catches(sea.wave(number).crest_at(paddler.x)) { number } else { none }
-}
-
-fn Heat.end_ride(edit self, ending: Ending, ride_score: Size) {
-  if ending.is_completed { @card.add(ride_score) }
-  seconds_left = if ending.is_completed { tow_seconds } else { tow_seconds_after_wipeout }
-  @surfer = :towed(Tow { from: @position(), ending, ride_score, seconds_left })
+  @player.advance(@sea)
 }

@@ -1,16 +1,20 @@
 import random
-import ./ride { ride_half_way_back, ride_stalling }
+import ./competitor { with_scores, with_surfer }
+import ./paddler { Paddler }
+import ./ride { Ride, ride_half_way_back, ride_stalling }
+import ./wave
 
 // Paddles for every wave that comes near, and back to the lineup after each, until one is caught.
 // The surfer starts `along` meters to the right of the lineup.
 pub fn heat_with_ride(seed: Int = 1, along: F64 = 0.0) -> Heat {
   var heat = Heat.new(seed)
-  if edit heat.surfer is :paddling(paddler) { paddler.x += along }
-  while heat.surfer is :paddling(paddler) {
+  (lineup_x, lineup_y) = heat.position()
+  heat = paddling_at(heat, lineup_x + along, lineup_y)
+  while heat.player.surfer is :paddling(paddler) {
     number = heat.sea.next_wave_at(paddler.x, paddler.y) else panic("no wave is coming")
     if paddler.y - heat.sea.wave(number).crest_at(paddler.x).y < 12.0 {
       heat.press(:down)
-    } else if paddler.y > in_lineup(heat.sea).y {
+    } else if paddler.y > lineup_y {
       heat.press(:up)
     }
 
@@ -22,7 +26,7 @@ pub fn heat_with_ride(seed: Int = 1, along: F64 = 0.0) -> Heat {
 }
 
 pub fn current_ride(heat: Heat) -> Ride? {
-  if heat.surfer is :riding(_, ride) { ride } else { none }
+  if heat.player.surfer is :riding(_, ride) { ride } else { none }
 }
 
 pub fn pump_for(edit heat: Heat, ticks: Int) {
@@ -39,17 +43,19 @@ pub fn pump_for(edit heat: Heat, ticks: Int) {
 pub fn with_ticks_left(take heat: Heat, ticks_left: Size) -> Heat { Heat { ..heat, ticks_left } }
 
 pub fn paddling_at(take heat: Heat, x: F64, y: F64) -> Heat {
-  Heat { ..heat, surfer: :paddling(Paddler { x, y }) }
+  heat.player = with_surfer(heat.player, :paddling(Paddler { x, y }))
+  heat
 }
 
 // Puts another ride in the place of the one that's under way.
 pub fn with_ride(take heat: Heat, take ride: Ride) -> Heat {
-  :riding(number, _) = copy heat.surfer else panic("no ride is under way")
-  Heat { ..heat, surfer: :riding(number, ride) }
+  :riding(number, _) = copy heat.player.surfer else panic("no ride is under way")
+  heat.player = with_surfer(heat.player, :riding(number, ride))
+  heat
 }
 
 pub fn with_rides(take heat: Heat, rides: [Size]) -> Heat {
-  for ride in rides { heat.card.add(ride) }
+  heat.player = with_scores(heat.player, rides)
   heat
 }
 
@@ -64,7 +70,7 @@ pub fn heat_with_wipeout() -> Heat {
 
 fn ticks_until_paddling(edit heat: Heat) -> Int {
   var ticks = 0
-  while heat.surfer is not :paddling(_) {
+  while heat.player.surfer is not :paddling(_) {
     heat.advance()
     ticks += 1
   }
@@ -77,18 +83,18 @@ test "a surfer who never paddles catches nothing, and the heat ends after four m
   while not heat.is_over() {
     heat.advance()
     ticks += 1
-    expect heat.surfer is :paddling(_)
+    expect heat.player.surfer is :paddling(_)
   }
 
-  expect ticks == 240 * 25 and heat.card.total() == 0
+  expect ticks == 240 * 25 and heat.player.card.total() == 0
 }
 
 test "a surfer who sits inside the break is washed a few meters in by a wave, and nothing worse" {
   var heat = Heat.new(1)
   (x, _) = heat.sea.seabed.peak
-  heat.surfer = :paddling(Paddler { x, y: 130.0 })
+  heat = paddling_at(heat, x, 130.0)
   while heat.sea.wave(0).crest_at(x).y < 155.0 { heat.advance() }
-  expect heat.surfer is :paddling(paddler) and paddler.x == x and 133.0 < paddler.y < 140.0
+  expect heat.player.surfer is :paddling(paddler) and paddler.x == x and 133.0 < paddler.y < 140.0
 }
 
 test "a ride heads away from the peak" {
@@ -110,7 +116,7 @@ test "a ride that's caught on the left of the peak goes left, along the open fac
 test "the surfer stands up on the wave that they paddled for, within its face" {
   heat = heat_with_ride(each(1, 2, 6))
   (x, y) = heat.position()
-  expect heat.surfer is :riding(number, _)
+  expect heat.player.surfer is :riding(number, _)
     and heat.sea.next_wave_at(x, y) == some(number)
     and 0.0 < y - heat.sea.wave(number).crest_at(x).y < 1.0
 }
@@ -119,13 +125,13 @@ test "a ride counts once it's completed, and only once" {
   var heat = heat_with_ride()
   pump_for(edit heat, 200)
   score = current_ride(heat)?.score() else panic("the ride ended early")
-  expect score > 0 and heat.card.total() == 0
+  expect score > 0 and heat.player.card.total() == 0
 
   heat.kick_out()
   heat.kick_out()
-  expect heat.card.rides == [score] and heat.card.total() == score
+  expect heat.player.card.rides == [score] and heat.player.card.total() == score
   expect 124 <= ticks_until_paddling(edit heat) <= 126
-  expect heat.position() == Heat.new(1).position() and heat.card.rides == [score]
+  expect heat.position() == Heat.new(1).position() and heat.player.card.rides == [score]
 }
 
 test "a wipeout loses the ride's points, and it's too late to kick out in white water" {
@@ -137,8 +143,8 @@ test "a wipeout loses the ride's points, and it's too late to kick out in white 
     pump_for(edit heat, 1)
   }
 
-  expect heat.surfer is :towed(tow) and tow.ending is :wiped_out and tow.ride_score > 0
-  expect heat.card.rides.is_empty()
+  expect heat.player.surfer is :towed(tow) and tow.ending is :wiped_out and tow.ride_score > 0
+  expect heat.player.card.rides.is_empty()
   expect 224 <= ticks_until_paddling(edit heat) <= 226
 }
 
@@ -148,7 +154,7 @@ test "a ride that's under way at the horn is finished, and counts" {
   expect heat.ticks_left == 0 and not heat.is_over()
 
   heat.kick_out()
-  expect heat.is_over() and heat.card.total() > 0
+  expect heat.is_over() and heat.player.card.total() > 0
 
   ticks = heat.sea.ticks
   heat.advance()
@@ -161,7 +167,7 @@ type Moves = List<Move> where it.size <= 30
 test "whatever is pressed, the surfer stays on the reef and the total never falls" (moves: Moves) {
   var heat = heat_with_ride()
   for move in moves {
-    total = heat.card.total()
+    total = heat.player.card.total()
     match move {
       :press(arrow) => heat.press(arrow)
       :kick_out => heat.kick_out()
@@ -170,7 +176,7 @@ test "whatever is pressed, the surfer stays on the reef and the total never fall
 
     (x, y) = heat.position()
     expect -15.0 < x < 315.0 and 0.0 < y < 310.0
-    expect heat.card.total() >= total
+    expect heat.player.card.total() >= total
   }
 }
 
@@ -178,7 +184,7 @@ test "whatever is pressed, the surfer stays on the reef and the total never fall
 fn trades_height_for_pace(edit heat: Heat) -> Bool {
   before = current_ride(heat) else return true
   heat.advance()
-  :riding(number, after) = heat.surfer else return true
+  :riding(number, after) = heat.player.surfer else return true
 
   // The proof of this rule has wider limits than these, so it covers real rides.
   crest = heat.sea.wave(number).crest_at(before.x)
@@ -212,7 +218,7 @@ test "dropping gains pace all through a pumped ride, even one that ends in a clo
     ticks += 1
   }
 
-  expect ticks > 250 and heat.surfer is :towed(tow) and tow.ending is :wiped_out
+  expect ticks > 250 and heat.player.surfer is :towed(tow) and tow.ending is :wiped_out
 }
 
 // How far the end of `path` is from the furthest that it went the other way.
@@ -228,7 +234,7 @@ fn cutback_gaps(ride: Ride) -> List<Size> {
 // This keeps the board's whole path since it was last reversed, and works out the cutbacks from it.
 fn expect_only_real_cutbacks(take heat: Heat, takeoff_x: F64, edit rng: random.Rng) {
   var path: List<F64> = [takeoff_x], could_score = false, gaps = List<Size>()
-  :riding(number, _) = copy heat.surfer else return
+  :riding(number, _) = copy heat.player.surfer else return
   while current_ride(heat) is some(before) {
     if before.lift < 0.3 { heat.press(:up) }
     if before.lift > 0.7 { heat.press(:down) }
@@ -274,7 +280,7 @@ test "in an erratic ride, a cutback counts once, just when the board is first a 
 test "kicking out before the meter is made leaves the ride without its cutback" {
   var heat = with_ride(heat_with_ride(), ride_half_way_back())
   heat.kick_out()
-  expect heat.card.rides == [200]
+  expect heat.player.card.rides == [200]
 }
 
 test "a ride that ends keeps a cutback that was made on its last tick, and not one that wasn't" {
@@ -283,8 +289,8 @@ test "a ride that ends keeps a cutback that was made on its last tick, and not o
   (meters, is_made) = each((0.5, false), (0.99, true))
   heat = with_ride(heat, ride_stalling(heat.position().0, meters))
   heat.advance()
-  expect heat.surfer is :towed(tow) and tow.ending is :left_behind
-  expect heat.card.rides.size == 1 and (heat.card.total() > 200) == is_made
+  expect heat.player.surfer is :towed(tow) and tow.ending is :left_behind
+  expect heat.player.card.rides.size == 1 and (heat.player.card.total() > 200) == is_made
 }
 
 test "paddling out from near the beach, the surfer isn't carried back by foam that doesn't show" {

@@ -44,7 +44,7 @@ fn main() -> u8 {
     return io.report(1, "surf: can't use the terminal: {e}")
   }
 
-  Console.print("Reef {app.reef_number}: {app.heat.card.total()} points")
+  Console.print("Reef {app.reef_number}: {app.heat.player.card.total()} points")
   match ending {
     :quit => 0
     :interrupted => 130  // as a shell reports Ctrl-C

@@ -113,16 +113,16 @@ test "the total of the best two rides is printed on the way out, without the rid
   var heat = Heat.new(2), now = 1s + tick_time / 2
   Stdin.after(1s, " ")
   targets = [60, 1, 120, 999]
-  while heat.card.rides.size < 3 or (current_ride(heat)?.score() else 0) < 60 {
+  while heat.player.card.rides.size < 3 or (current_ride(heat)?.score() else 0) < 60 {
     if heat.is_over() { panic("the heat ended first") }
-    key = make_move(edit heat, targets[heat.card.rides.size])
+    key = make_move(edit heat, targets[heat.player.card.rides.size])
     if key != "" { Stdin.after(now, key) }
     for _ in 0..4 { heat.advance() }
     now += tick_time * 4
   }
 
   Stdin.after(now, "q")
-  [second, worst, best] = heat.card.rides else panic("there are three rides")
+  [second, worst, best] = heat.player.card.rides else panic("there are three rides")
   expect 0 < worst < second < best
   expect main() == 0 and Stdout.out.ends_with("Reef 2: {best + second} points\n")
 }

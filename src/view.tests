@@ -1,5 +1,6 @@
 import random
 import ./app { Stage, play_until }
+import ./competitor { Surfer }
 import ./heat { current_ride }
 
 // A game on a terminal that isn't there.
@@ -84,7 +85,7 @@ test "the arrows and WASD both paddle" {
   )
   var game = Game.new()
   _ = game.type_in(" {keys}")
-  expect game.app.heat.surfer is :paddling(paddler)
+  expect game.app.heat.player.surfer is :paddling(paddler)
     and paddler.is_paddling()
     and paddler.facing == arrow
 }
@@ -122,7 +123,7 @@ test "a turn's points are called out" {
 test "the results list every completed ride, and add up the best two" {
   var game = Game.new()
   play_until(edit game.app, app => app.stage is :results)
-  rides = game.app.heat.card.rides.sorted().reversed()
+  rides = game.app.heat.player.card.rides.sorted().reversed()
   screen = game.screen()
   expect rides.size > 2 and rides.all(ride => screen.contains(" {ride} "))
   expect screen.contains("Best two: {rides[0]} + {rides[1]} = {rides[0] + rides[1]}")
@@ -139,7 +140,7 @@ test "every stage can be drawn at any size, with or without color" {
         app => current_ride(app.heat) is some(ride) and ride.score() > 99,
       )
       2 => game.app.toggle_pause()
-      3 => play_until(edit game.app, app => app.heat.surfer is :towed(_))
+      3 => play_until(edit game.app, app => app.heat.player.surfer is :towed(_))
       4 => play_until(edit game.app, app => app.stage is :results)
       else => {}
     }
@@ -165,14 +166,15 @@ test "a heat of mashed keys, which strays all over the reef, is drawn to the end
     }
   }
 
-  expect game.app.heat.card.total() == game.app.heat.card.rides.sorted().last_items(2).sum()
+  expect game.app.heat.player.card.total()
+    == game.app.heat.player.card.rides.sorted().last_items(2).sum()
 }
 
 test "with Caps Lock on, the letter keys still paddle, pause, restart and move on" {
   (key, arrow) = each(("W", Arrow.up), ("A", Arrow.left), ("S", Arrow.down), ("D", Arrow.right))
   var game = Game.new()
   _ = game.type_in(" {key}")
-  expect game.app.heat.surfer is :paddling(paddler)
+  expect game.app.heat.player.surfer is :paddling(paddler)
     and paddler.is_paddling()
     and paddler.facing == arrow
 
@@ -187,11 +189,11 @@ test "with Caps Lock on, the letter keys still paddle, pause, restart and move o
 }
 
 // What a key does to the game: the screen after it, the surfer, and whether it quit.
-fn outcome(take app: App, key: Char) -> (Text, heat.Surfer, Bool) {
+fn outcome(take app: App, key: Char) -> (Text, Surfer, Bool) {
   var game = Game { app, session: ui.Session.new((40, 8)) }
   _ = game.screen()
   screen = game.type_in("{key}")
-  (screen, game.app.heat.surfer, game.session.has_quit())
+  (screen, game.app.heat.player.surfer, game.session.has_quit())
 }
 
 test "at every stage, every capital does just what its small letter does" {

@@ -1,0 +1,194 @@
+// One surfer in a heat: paddling, riding or being towed back, and the card of their rides.
+import ./curves { mix, smooth_ramp }
+import ./paddler { Arrow, Paddler }
+import ./ride { Ending, Ride, worth }
+import ./scoring { Scorecard }
+import ./sea { Sea }
+import ./timing { tick_seconds }
+import ./wave { Wave }
+
+// The lineup is where the surfer starts, in meters from the peak.
+const lineup_offset = (5.0, -18.0)
+
+// After a ride, the surfer is towed back to the lineup. A fall costs more of the heat.
+const tow_seconds = 5.0
+const tow_seconds_after_wipeout = 9.0
+const tow_travel_seconds = 3.0
+
+pub data Tow { from: (F64, F64), ending: Ending, ride_score: Size, seconds_left: F64 }
+
+pub fn Tow.is_moving(self) -> Bool { @seconds_left < tow_travel_seconds }
+
+pub type Surfer = paddling(Paddler) | riding(wave_number: Int, Ride) | towed(Tow)
+
+pub type Competitor { pub readonly surfer: Surfer, pub readonly card: Scorecard }
+
+// The rides on the card after the surfer goes from `before` to `after`. A ride is added when it
+// ends in anything but a wipeout, with the score that it ended on, and nothing else is.
+spec fn is_card_right(before: Competitor, after: Competitor) -> Bool {
+  if before.surfer is :riding(_, _) and after.surfer is not :riding(_, _) {
+    after.surfer is :towed(tow)
+      and after.card.rides
+        == if tow.ending is :wiped_out {
+          before.card.rides
+        } else {
+          before.card.rides + [tow.ride_score]
+        }
+  } else {
+    after.card.rides == before.card.rides
+  }
+}
+
+// These are for claims, which can't make a call that edits.
+fn steered(take ride: Ride, arrow: Arrow, on: Wave) -> Ride {
+  ride.steer(arrow, on)
+  ride
+}
+
+fn ridden(take ride: Ride, on: Wave) -> (Ride, Ending?) {
+  ending = ride.advance(on)
+  (ride, ending)
+}
+
+fn paddled(take paddler: Paddler, sea: Sea) -> (Paddler, Int?) {
+  caught = paddle(edit paddler, sea)
+  (paddler, caught)
+}
+
+pub fn Competitor.new(sea: Sea) -> Competitor {
+  claim result.card.rides.is_empty()
+
+  Competitor { surfer: :paddling(in_lineup(sea)), card: Scorecard.new() }
+}
+
+fn in_lineup(sea: Sea) -> Paddler {
+  (x, y) = sea.seabed.peak
+  Paddler { x: x + lineup_offset.0, y: y + lineup_offset.1 }
+}
+
+pub fn Competitor.is_riding(self) -> Bool { @surfer is :riding(_, _) }
+
+pub fn Competitor.position(self, sea: Sea) -> (F64, F64) {
+  match @surfer {
+    :paddling(paddler) => (paddler.x, paddler.y)
+    :riding(number, ride) => position_on(sea.wave(number), ride)
+    :towed(tow) => {
+      home = in_lineup(sea)
+      share = smooth_ramp(tow_travel_seconds, 0.0, tow.seconds_left)
+      (mix(tow.from.0, home.x, share), mix(tow.from.1, home.y, share))
+    }
+  }
+}
+
+fn position_on(on: Wave, ride: Ride) -> (F64, F64) {
+  (ride.x, on.crest_at(ride.x).y + (1.0 - ride.lift) * wave.face_length)
+}
+
+pub fn Competitor.press(edit self, arrow: Arrow, sea: Sea) {
+  claim is_card_right(old self, self)
+
+  // A ride is steered on the wave that it caught, so that's the edge which its turns are scored by.
+  claim if old @surfer is :riding(number, before) {
+    @surfer is :riding(same, after)
+      and same == number
+      and identical(after, steered(before, arrow, sea.wave(number)))
+  } else {
+    @surfer is not :riding(_, _)
+  }
+
+  // No key shortens a tow.
+  claim if old @surfer is :towed(_) { identical(self, old self) }
+
+  match edit @surfer {
+    :paddling(paddler) => paddler.stroke(arrow)
+    :riding(number, ride) => ride.steer(arrow, sea.wave(number))
+    :towed(_) => {}
+  }
+}
+
+pub fn Competitor.kick_out(edit self, sea: Sea) {
+  claim is_card_right(old self, self)
+
+  // It always works on a wave, except in white water.
+  claim if old @surfer is :riding(number, ride)
+      and not sea.wave(number).crest_at(ride.x).is_white_water() {
+    @surfer is :towed(tow) and tow.ending is :kicked_out and tow.ride_score == worth(ride.turns)
+  } else {
+    identical(self, old self)
+  }
+
+  if @surfer is :riding(number, ride) and ride.can_kick_out(sea.wave(number)) {
+    @end_ride(:kicked_out, ride.score(), sea)
+  }
+}
+
+// Moves on by a tick, on a sea that has just done so.
+pub fn Competitor.advance(edit self, sea: Sea) {
+  claim is_card_right(old self, self)
+
+  // A ride stays on its wave, and is never cut short.
+  claim if old @surfer is :riding(number, before) {
+    (after, ending) = ridden(before, sea.wave(number))
+    match @surfer {
+      :riding(same, ride) => ending is none and same == number and identical(ride, after)
+      :towed(tow) => ending == some(tow.ending) and tow.ride_score == worth(after.turns)
+      :paddling(_) => false
+    }
+  }
+
+  // A paddler stands up just when they catch a wave, on that wave and where they were.
+  claim if old @surfer is :paddling(before) {
+    (after, caught) = paddled(before, sea)
+    match @surfer {
+      :paddling(paddler) => caught is none and identical(paddler, after)
+      :riding(number, ride) => caught == some(number) and identical(ride.x, after.x)
+      :towed(_) => false
+    }
+  }
+
+  // A ride starts from paddling, with no points, and sets off away from the peak.
+  claim if old @surfer is not :riding(_, _) and @surfer is :riding(_, ride) {
+    old @surfer is :paddling(_)
+      and ride.turns.is_empty()
+      and ride.is_going_right == (ride.x >= sea.seabed.peak.0)
+  }
+
+  match edit @surfer {
+    :paddling(paddler) => if paddle(edit paddler, sea) is some(number) {
+      @surfer = :riding(number, Ride.new(paddler.x, is_going_right: paddler.x >= sea.seabed.peak.0))
+    }
+    :riding(number, ride) => if ride.advance(sea.wave(number)) is some(ending) {
+      @end_ride(ending, ride.score(), sea)
+    }
+    :towed(tow) => {
+      tow.seconds_left -= tick_seconds
+      if tow.seconds_left <= 0.0 { @surfer = :paddling(in_lineup(sea)) }
+    }
+  }
+}
+
+// Moves the paddler on by a tick. Returns the number of the wave that they catch, if they do.
+fn paddle(edit paddler: Paddler, sea: Sea) -> Int? {
+  // A wave is caught just when it's steep, unbroken and close behind a board that's up to speed.
+  claim if sea.next_wave_at(old paddler.x, old paddler.y) is some(number) {
+    crest = sea.wave(number).crest_at(paddler.x)
+    is_caught = not crest.is_broken()
+      and crest.steepness() >= 0.72
+      and 0.0 <= paddler.y - crest.y <= 5.0
+      and paddler.y_speed >= 0.55 * wave.speed_in(crest.depth)
+    if is_caught { result == some(number) } else { result is none }
+  } else {
+    result is none
+  }
+
+  next = sea.next_wave_at(paddler.x, paddler.y)
+  paddler.advance(next.map(number => sea.wave(number).crest_at(paddler.x)))
+  number = try next
+  if paddler.catches(sea.wave(number).crest_at(paddler.x)) { number } else { none }
+}
+
+fn Competitor.end_ride(edit self, ending: Ending, ride_score: Size, sea: Sea) {
+  if ending.is_completed { @card.add(ride_score) }
+  seconds_left = if ending.is_completed { tow_seconds } else { tow_seconds_after_wipeout }
+  @surfer = :towed(Tow { from: @position(sea), ending, ride_score, seconds_left })
+}
