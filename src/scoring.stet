@@ -68,3 +68,36 @@ pub fn Scorecard.add(edit self, ride: Size) {
   @second_best = max(@second_best, min(@best, ride))
   @best = max(@best, ride)
 }
+
+// The higher total wins, and then the higher best ride.
+pub fn Scorecard.beats(self, other: Scorecard) -> Bool {
+  claim result == wins_with(@best, @second_best, other)
+
+  (@total(), @best) > (other.total(), other.best)
+}
+
+// Whether counting these two rides, in either order, would beat `other`.
+spec fn wins_with(one: Int, another: Int, other: Scorecard) -> Bool {
+  lead = one + another - (other.best + other.second_best)
+  lead > 0 or (lead == 0 and max(one, another) > other.best)
+}
+
+// The smallest score for one more ride that would beat a card that's now ahead.
+pub fn Scorecard.needs(self, leader: Scorecard) -> Int {
+  require leader.beats(self)
+
+  to_tie = leader.total() - @best
+  if max(@best, to_tie) > leader.best { to_tie } else { to_tie + 1 }
+}
+
+// This is for claims, which can't make a call that edits.
+fn with_ride(take card: Scorecard, ride: Size) -> Scorecard {
+  card.add(ride)
+  card
+}
+
+pub proof fn needs_is_just_enough(card: Scorecard, leader: Scorecard, ride: Size) {
+  require leader.beats(card)
+
+  claim with_ride(card, ride).beats(leader) == (ride >= card.needs(leader))
+}
