@@ -1,4 +1,5 @@
 // One line of advice for each moment, so that the game teaches itself.
+import ./competitor { Surfer }
 import ./heat { Heat }
 import ./paddler { Paddler, catchable_steepness, farthest_in }
 import ./reef
@@ -37,9 +38,14 @@ pub fn advice(heat: Heat) -> Advice {
     result is not :cut_back | :turn_out
   }
 
-  match heat.player.surfer {
-    :paddling(paddler) => paddling_advice(paddler, heat.sea)
-    :riding(number, ride) => riding_advice(ride, heat.sea.wave(number), heat.sea.seabed.peak.0)
+  advice_for(heat.player.surfer, heat.sea)
+}
+
+// The advice for a surfer who has the sea to themselves.
+pub fn advice_for(surfer: Surfer, sea: Sea) -> Advice {
+  match surfer {
+    :paddling(paddler) => paddling_advice(paddler, sea)
+    :riding(number, ride) => riding_advice(ride, sea.wave(number), sea.seabed.peak.0)
     :towed(_) => :rest
   }
 }

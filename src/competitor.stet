@@ -7,8 +7,11 @@ import ./sea { Sea }
 import ./timing { tick_seconds }
 import ./wave { Wave }
 
-// The lineup is where the surfer starts, in meters from the peak.
-const lineup_offset = (5.0, -18.0)
+// The lineup is where a surfer starts, in meters from the peak.
+pub table Side | lineup_offset: (F64, F64) {
+  player       | (5.0, -18.0)
+  rival        | (-5.0, -18.0)
+}
 
 // After a ride, the surfer is towed back to the lineup. A fall costs more of the heat.
 const tow_seconds = 5.0
@@ -21,7 +24,11 @@ pub fn Tow.is_moving(self) -> Bool { @seconds_left < tow_travel_seconds }
 
 pub type Surfer = paddling(Paddler) | riding(wave_number: Int, Ride) | towed(Tow)
 
-pub type Competitor { pub readonly surfer: Surfer, pub readonly card: Scorecard }
+pub type Competitor {
+  pub readonly side: Side,
+  pub readonly surfer: Surfer,
+  pub readonly card: Scorecard,
+}
 
 // The rides on the card after the surfer goes from `before` to `after`. A ride is added when it
 // ends in anything but a wipeout, with the score that it ended on, and nothing else is.
@@ -55,15 +62,15 @@ fn paddled(take paddler: Paddler, sea: Sea) -> (Paddler, Int?) {
   (paddler, caught)
 }
 
-pub fn Competitor.new(sea: Sea) -> Competitor {
+pub fn Competitor.new(side: Side, sea: Sea) -> Competitor {
   claim result.card.rides.is_empty()
 
-  Competitor { surfer: :paddling(in_lineup(sea)), card: Scorecard.new() }
+  Competitor { side, surfer: :paddling(in_lineup(side, sea)), card: Scorecard.new() }
 }
 
-fn in_lineup(sea: Sea) -> Paddler {
+fn in_lineup(side: Side, sea: Sea) -> Paddler {
   (x, y) = sea.seabed.peak
-  Paddler { x: x + lineup_offset.0, y: y + lineup_offset.1 }
+  Paddler { x: x + side.lineup_offset.0, y: y + side.lineup_offset.1 }
 }
 
 pub fn Competitor.is_riding(self) -> Bool { @surfer is :riding(_, _) }
@@ -73,7 +80,7 @@ pub fn Competitor.position(self, sea: Sea) -> (F64, F64) {
     :paddling(paddler) => (paddler.x, paddler.y)
     :riding(number, ride) => position_on(sea.wave(number), ride)
     :towed(tow) => {
-      home = in_lineup(sea)
+      home = in_lineup(@side, sea)
       share = smooth_ramp(tow_travel_seconds, 0.0, tow.seconds_left)
       (mix(tow.from.0, home.x, share), mix(tow.from.1, home.y, share))
     }
@@ -122,6 +129,16 @@ pub fn Competitor.kick_out(edit self, sea: Sea) {
   }
 }
 
+// What a key can do.
+pub type Action = press(Arrow) | kick_out
+
+pub fn Competitor.act(edit self, action: Action, sea: Sea) {
+  match action {
+    :press(arrow) => @press(arrow, sea)
+    :kick_out => @kick_out(sea)
+  }
+}
+
 // Moves on by a tick, on a sea that has just done so.
 pub fn Competitor.advance(edit self, sea: Sea) {
   claim is_card_right(old self, self)
@@ -162,7 +179,7 @@ pub fn Competitor.advance(edit self, sea: Sea) {
     }
     :towed(tow) => {
       tow.seconds_left -= tick_seconds
-      if tow.seconds_left <= 0.0 { @surfer = :paddling(in_lineup(sea)) }
+      if tow.seconds_left <= 0.0 { @surfer = :paddling(in_lineup(@side, sea)) }
     }
   }
 }

@@ -6,3 +6,16 @@ pub fn with_scores(take competitor: Competitor, rides: [Size]) -> Competitor {
   for ride in rides { competitor.card.add(ride) }
   competitor
 }
+
+test "the rival starts, and is towed back, as far left of the peak as the player is right" {
+  sea = Sea.new(each(0..5))
+  (x, y) = Competitor.new(:player, sea).position(sea)
+  mirrored = (sea.seabed.peak.0 - 5.0, y)
+  var rival = Competitor.new(:rival, sea)
+  expect x == sea.seabed.peak.0 + 5.0 and rival.position(sea) == mirrored
+
+  rival.surfer = :paddling(Paddler { x: 40.0, y: 200.0 })
+  rival.end_ride(:kicked_out, 0, sea)
+  while rival.surfer is :towed(_) { rival.advance(sea) }
+  expect rival.position(sea) == mirrored
+}

@@ -41,7 +41,7 @@ pub fn Heat.new(seed: Int) -> Heat {
 
   var sea = Sea.new(seed)
   for _ in 0..head_start_ticks { sea.advance() }
-  Heat { player: Competitor.new(sea), sea, ticks_left: heat_ticks }
+  Heat { player: Competitor.new(:player, sea), sea, ticks_left: heat_ticks }
 }
 
 // A ride that's under way at the horn may be finished.
