@@ -28,6 +28,8 @@ pub type Competitor {
   pub readonly side: Side,
   pub readonly surfer: Surfer,
   pub readonly card: Scorecard,
+  // The numbers of the waves that they've caught.
+  pub readonly waves: List<Int> = [],
 }
 
 // The rides on the card after the surfer goes from `before` to `after`. A ride is added when it
@@ -74,6 +76,12 @@ fn in_lineup(side: Side, sea: Sea) -> Paddler {
 }
 
 pub fn Competitor.is_riding(self) -> Bool { @surfer is :riding(_, _) }
+
+// The number of the next wave to reach a surfer who is in the water.
+pub fn Competitor.next_wave(self, sea: Sea) -> Int? {
+  :paddling(paddler) = @surfer else return none
+  sea.next_wave_at(paddler.x, paddler.y)
+}
 
 pub fn Competitor.position(self, sea: Sea) -> (F64, F64) {
   match @surfer {
@@ -139,8 +147,9 @@ pub fn Competitor.act(edit self, action: Action, sea: Sea) {
   }
 }
 
-// Moves on by a tick, on a sea that has just done so.
-pub fn Competitor.advance(edit self, sea: Sea) {
+// Moves on by a tick, on a sea that has just done so. Without `may_catch`, a wave that they
+// would have caught passes under them.
+pub fn Competitor.advance(edit self, sea: Sea, may_catch: Bool) {
   claim is_card_right(old self, self)
 
   // A ride stays on its wave, and is never cut short.
@@ -153,12 +162,12 @@ pub fn Competitor.advance(edit self, sea: Sea) {
     }
   }
 
-  // A paddler stands up just when they catch a wave, on that wave and where they were.
+  // A paddler stands up just when they catch a wave and may, on that wave and where they were.
   claim if old @surfer is :paddling(before) {
     (after, caught) = paddled(before, sea)
     match @surfer {
-      :paddling(paddler) => caught is none and identical(paddler, after)
-      :riding(number, ride) => caught == some(number) and identical(ride.x, after.x)
+      :paddling(paddler) => (caught is none or not may_catch) and identical(paddler, after)
+      :riding(number, ride) => may_catch and caught == some(number) and identical(ride.x, after.x)
       :towed(_) => false
     }
   }
@@ -171,7 +180,8 @@ pub fn Competitor.advance(edit self, sea: Sea) {
   }
 
   match edit @surfer {
-    :paddling(paddler) => if paddle(edit paddler, sea) is some(number) {
+    :paddling(paddler) => if paddle(edit paddler, sea) is some(number) and may_catch {
+      @waves.push(number)
       @surfer = :riding(number, Ride.new(paddler.x, is_going_right: paddler.x >= sea.seabed.peak.0))
     }
     :riding(number, ride) => if ride.advance(sea.wave(number)) is some(ending) {

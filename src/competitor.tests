@@ -16,6 +16,6 @@ test "the rival starts, and is towed back, as far left of the peak as the player
 
   rival.surfer = :paddling(Paddler { x: 40.0, y: 200.0 })
   rival.end_ride(:kicked_out, 0, sea)
-  while rival.surfer is :towed(_) { rival.advance(sea) }
+  while rival.surfer is :towed(_) { rival.advance(sea, may_catch: true) }
   expect rival.position(sea) == mirrored
 }

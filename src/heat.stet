@@ -1,7 +1,9 @@
 // One session: the sea, the clock and who is surfing.
 import ./competitor { Competitor }
+import ./contest { Contest }
 import ./paddler { Arrow }
 import ./sea { Sea }
+import ./tactics { Skill }
 import ./timing { ticks_per_second }
 
 pub const heat_ticks = 240 * ticks_per_second
@@ -12,6 +14,8 @@ const head_start_ticks = 9 * ticks_per_second
 pub type Heat {
   pub readonly sea: Sea,
   pub readonly player: Competitor,
+  // This is none when the player surfs alone.
+  pub readonly contest: Contest?,
   pub readonly ticks_left: Size,
 }
 
@@ -26,8 +30,8 @@ fn kicked_out(take competitor: Competitor, sea: Sea) -> Competitor {
   competitor
 }
 
-fn advanced(take competitor: Competitor, sea: Sea) -> Competitor {
-  competitor.advance(sea)
+fn advanced(take competitor: Competitor, sea: Sea, may_catch: Bool) -> Competitor {
+  competitor.advance(sea, may_catch)
   competitor
 }
 
@@ -36,16 +40,19 @@ fn a_tick_later(take sea: Sea) -> Sea {
   sea
 }
 
-pub fn Heat.new(seed: Int) -> Heat {
+pub fn Heat.new(seed: Int, rival: Skill? = none) -> Heat {
   claim result.player.card.rides.is_empty()
 
   var sea = Sea.new(seed)
   for _ in 0..head_start_ticks { sea.advance() }
-  Heat { player: Competitor.new(:player, sea), sea, ticks_left: heat_ticks }
+  contest = rival.map(skill => Contest.new(skill, seed, sea))
+  Heat { player: Competitor.new(:player, sea), contest, sea, ticks_left: heat_ticks }
 }
 
 // A ride that's under way at the horn may be finished.
-pub fn Heat.is_over(self) -> Bool { @ticks_left == 0 and not @player.is_riding() }
+pub fn Heat.is_over(self) -> Bool {
+  @ticks_left == 0 and not @player.is_riding() and not (@contest?.rival.is_riding() else false)
+}
 
 // Where the player is.
 pub fn Heat.position(self) -> (F64, F64) { @player.position(@sea) }
@@ -55,6 +62,7 @@ pub fn Heat.press(edit self, arrow: Arrow) {
   claim identical(@player, pressed(old @player, arrow, @sea))
 
   @player.press(arrow, @sea)
+  if edit @contest is some(contest) { contest.note_call(@player, @sea) }
 }
 
 pub fn Heat.kick_out(edit self) {
@@ -67,15 +75,28 @@ pub fn Heat.kick_out(edit self) {
 pub fn Heat.advance(edit self) {
   claim if (old self).is_over() { identical(self, old self) }
 
-  // The sea and the clock go their own way, whatever the surfer does.
+  // The sea and the clock go their own way, whatever the surfers do.
   claim (old self).is_over()
     or (identical(@sea, a_tick_later(old @sea)) and @ticks_left == max(old @ticks_left - 1, 0))
 
-  // A ride is never cut short, even by the horn.
-  claim (old self).is_over() or identical(@player, advanced(old @player, @sea))
+  // A ride is never cut short, even by the horn. All that a rival can do is keep me off a wave.
+  claim (old self).is_over()
+    or identical(@player, advanced(old @player, @sea, may_catch: true))
+    or (@contest is not none and identical(@player, advanced(old @player, @sea, may_catch: false)))
 
   if @is_over() { return }
+  @move_on()
+  if edit @contest is some(contest) { contest.let_rival_act(@player, @sea) }
+}
+
+// All of a tick but the rival's keys.
+fn Heat.move_on(edit self) {
+  is_in_time = @ticks_left > 0
   @ticks_left = max(@ticks_left - 1, 0)
   @sea.advance()
-  @player.advance(@sea)
+  if edit @contest is some(contest) {
+    contest.advance(edit @player, @sea, is_in_time)
+  } else {
+    @player.advance(@sea, may_catch: is_in_time)
+  }
 }

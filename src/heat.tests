@@ -68,6 +68,13 @@ pub fn heat_with_wipeout() -> Heat {
   heat
 }
 
+// The rival presses no keys in this tick, so that a test can press them.
+pub fn advance_without_tactics(edit heat: Heat) { heat.move_on() }
+
+pub fn with_player(take heat: Heat, take player: Competitor) -> Heat { Heat { ..heat, player } }
+
+pub fn with_contest(take heat: Heat, take contest: Contest) -> Heat { Heat { ..heat, contest } }
+
 fn ticks_until_paddling(edit heat: Heat) -> Int {
   var ticks = 0
   while heat.player.surfer is not :paddling(_) {
@@ -306,4 +313,16 @@ test "paddling out from near the beach, the surfer isn't carried back by foam th
   }
 
   expect heat.sea.wave(0).crest_at(150.0).y > heat.position().1
+}
+
+test "on reef 7, the waves break in the same places at the same ticks with any rival as with none" {
+  var alone = Heat.new(7), contested = Heat.new(7, each(Skill.all))
+  while not alone.is_over() {
+    alone.advance()
+    contested.advance()
+    expect contested.sea.waves == alone.sea.waves
+      and contested.sea.break_line == alone.sea.break_line
+  }
+
+  expect contested.contest is some(contest) and contest.rival.card.total() > 0
 }

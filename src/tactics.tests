@@ -7,7 +7,7 @@ fn surf_alone(skill: Skill, seed: Int) -> Competitor {
   tactics = Tactics.new(skill, seed)
   while rival.card.rides.size < 2 {
     sea.advance()
-    rival.advance(sea)
+    rival.advance(sea, may_catch: true)
     if tactics.choose(rival.surfer, sea) is some(action) { rival.act(action, sea) }
     expect sea.seconds() < 240.0
   }

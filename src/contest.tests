@@ -1,0 +1,245 @@
+import ./competitor { with_scores, with_surfer }
+import ./heat { Heat, advance_without_tactics, with_contest, with_player, with_ticks_left }
+import ./paddler { Paddler }
+import ./wave { Crest }
+
+// In these tests the rival presses only the keys that the test does. On reef 1, wave 2 is steep
+// from y = 65 until it breaks at 82 beside the peak, and from 106 to 123 further along the arm.
+const test_wave = 2
+
+pub fn contest_of(heat: Heat) -> Contest { heat.contest else panic("there's no rival") }
+
+fn holder(heat: Heat) -> Side { contest_of(heat).holder }
+
+fn surfer(heat: Heat, side: Side) -> Competitor {
+  if side is :player { heat.player } else { contest_of(heat).rival }
+}
+
+fn set_surfer(edit heat: Heat, take competitor: Competitor) {
+  heat = match competitor.side {
+    :player => with_player(heat, competitor)
+    :rival => with_contest(heat, Contest { ..contest_of(heat), rival: competitor })
+  }
+}
+
+pub fn with_cards(take heat: Heat, mine: [Size], rivals: [Size]) -> Heat {
+  set_surfer(edit heat, with_scores(surfer(heat, :player), mine))
+  set_surfer(edit heat, with_scores(surfer(heat, :rival), rivals))
+  heat
+}
+
+pub fn act(edit heat: Heat, side: Side, action: Action) {
+  match (side, action) {
+    (:player, :press(arrow)) => heat.press(arrow)
+    (:player, :kick_out) => heat.kick_out()
+    (:rival, _) => {
+      var contest = contest_of(heat)
+      contest.apply(action, heat.player, heat.sea)
+      heat = with_contest(heat, contest)
+    }
+  }
+}
+
+fn wait(edit heat: Heat, ticks: Int) {
+  for _ in 0..ticks { advance_without_tactics(edit heat) }
+}
+
+fn crest(heat: Heat, along: F64, number: Int = test_wave) -> Crest {
+  heat.sea.wave(number).crest_at(heat.sea.seabed.peak.0 + along)
+}
+
+// A heat in which the test wave has just reached `y`, beside the peak.
+pub fn heat_with_crest_at(y: F64, holder: Side) -> Heat {
+  var heat = Heat.new(1, :club)
+  while not heat.sea.waves.has(test_wave) or crest(heat, 5.0).y < y { wait(edit heat, 1) }
+  with_contest(heat, Contest { ..contest_of(heat), holder })
+}
+
+// Puts a surfer `along` meters right of the peak, and `ahead` meters in front of a crest.
+pub fn put(
+  edit heat: Heat,
+  side: Side,
+  along: F64,
+  ahead: F64,
+  y_speed: F64 = 0.0,
+  number: Int = test_wave,
+) {
+  (x, y) = (heat.sea.seabed.peak.0 + along, crest(heat, along, number).y + ahead)
+  set_surfer(edit heat, with_surfer(surfer(heat, side), :paddling(Paddler { x, y, y_speed })))
+}
+
+// Holds ↓ until the surfer catches the test wave or it passes them, and says which.
+fn paddles_into_wave(edit heat: Heat, side: Side) -> Bool {
+  while surfer(heat, side).next_wave(heat.sea) == some(test_wave) {
+    act(edit heat, side, :press(:down))
+    wait(edit heat, 1)
+  }
+
+  surfer(heat, side).is_riding()
+}
+
+// Waits for a wave to stand up, and has the surfer coast into it.
+pub fn catch_wave(edit heat: Heat, side: Side, number: Int = test_wave) {
+  along = side.lineup_offset.0
+  while crest(heat, along, number).steepness() < 0.75 { wait(edit heat, 1) }
+  put(edit heat, side, along, ahead: 3.0, y_speed: 3.7, number: number)
+  wait(edit heat, 1)
+  expect surfer(heat, side).is_riding()
+}
+
+fn opposite(side: Side) -> Side {
+  if side is :player { :rival } else { :player }
+}
+
+test "the rival has priority first" { expect holder(Heat.new(7, each(Skill.all))) == :rival }
+
+test "a wave that the holder has called, and then caught, passes under the other every time" {
+  caller = each(Side.all)
+  other = opposite(caller)
+  var heat = heat_with_crest_at(66.0, holder: caller)
+  put(edit heat, caller, along: -5.0, ahead: 10.0)
+  put(edit heat, other, along: 5.0, ahead: 1.0, y_speed: 3.7)
+  var uncalled = copy heat
+  expect paddles_into_wave(edit uncalled, other)
+
+  act(edit heat, caller, :press(:down))
+  while surfer(heat, other).next_wave(heat.sea) == some(test_wave) {
+    for side in Side.all { act(edit heat, side, :press(:down)) }
+    wait(edit heat, 1)
+  }
+
+  expect not surfer(heat, other).is_riding() and holder(heat) == caller
+  expect paddles_into_wave(edit heat, caller) and holder(heat) == other
+
+  act(edit heat, caller, :kick_out)
+  while crest(heat, 35.0).steepness() < 0.75 { wait(edit heat, 1) }
+  put(edit heat, other, along: 35.0, ahead: 3.0, y_speed: 3.7)
+  var alone = surfer(heat, other)
+  alone.advance(heat.sea, may_catch: true)
+  expect alone.is_riding()
+
+  // It isn't there to be called, either.
+  expect not paddles_into_wave(edit heat, other) and holder(heat) == other
+}
+
+test "letting a called wave pass hands over priority, and the other may catch it further in" {
+  caller = each(Side.all)
+  var heat = heat_with_crest_at(20.0, holder: caller)
+  put(edit heat, caller, along: 5.0, ahead: 11.0)
+  act(edit heat, caller, :press(:down))
+  while surfer(heat, caller).next_wave(heat.sea) == some(test_wave) {
+    expect holder(heat) == caller and contest_of(heat).called == some(test_wave)
+    wait(edit heat, 1)
+  }
+
+  expect holder(heat) == opposite(caller) and contest_of(heat).called is none
+  catch_wave(edit heat, opposite(caller))
+}
+
+test "stopping early, paddling another way or paddling for a broken wave isn't a call" {
+  (crest_y, ahead, arrow) = each(
+    (20.0, 16.0, paddler.Arrow.down),
+    (20.0, 11.0, paddler.Arrow.up),
+    (20.0, 11.0, paddler.Arrow.left),
+    (84.0, 11.0, paddler.Arrow.down),
+  )
+  var heat = heat_with_crest_at(crest_y, holder: :player)
+  put(edit heat, :player, along: 5.0, ahead: ahead)
+  heat.press(arrow)
+  wait(edit heat, 200)
+  expect heat.player.next_wave(heat.sea) != some(test_wave) and holder(heat) == :player
+}
+
+test "a call starts at 12 m, and only the holder can make one" {
+  (holder, ahead, is_called) =
+    each((Side.player, 11.99, true), (Side.player, 12.01, false), (Side.rival, 11.99, false))
+  var heat = heat_with_crest_at(20.0, holder)
+  put(edit heat, :player, along: 5.0, ahead: ahead)
+  heat.press(:down)
+  expect (contest_of(heat).called is not none) == is_called
+}
+
+test "the holder gets a wave that both would catch on the same tick, even without a call" {
+  first = each(Side.all)
+  var heat = heat_with_crest_at(70.0, holder: first)
+  put(edit heat, :player, along: 5.0, ahead: 3.0, y_speed: 3.7)
+  put(edit heat, :rival, along: -5.0, ahead: 3.0, y_speed: 3.7)
+  wait(edit heat, 1)
+  expect surfer(heat, first).is_riding() and not surfer(heat, opposite(first)).is_riding()
+  expect holder(heat) == opposite(first)
+}
+
+test "if both catch different waves on the same tick, the holder hands over priority" {
+  first = each(Side.all)
+  var heat = heat_with_crest_at(68.0, holder: first)
+  put(edit heat, :player, along: 35.0, ahead: 3.0, y_speed: 3.7, number: test_wave - 1)
+  put(edit heat, :rival, along: -5.0, ahead: 3.0, y_speed: 3.7)
+  wait(edit heat, 1)
+  expect Side.all.all(side => surfer(heat, side).is_riding()) and holder(heat) == opposite(first)
+}
+
+// The rival keeps its feet, by pumping.
+fn wait_while_rival_rides(edit heat: Heat, is_done: fn(Heat) -> Bool) {
+  while not is_done(heat) {
+    :riding(_, ride) = surfer(heat, :rival).surfer else panic("the rival's ride ended early")
+    if ride.lift < 0.3 { act(edit heat, :rival, :press(:up)) }
+    if ride.lift > 0.7 { act(edit heat, :rival, :press(:down)) }
+    wait(edit heat, 1)
+  }
+}
+
+// I had priority and sat still while the rival caught a wave, and have just caught the next.
+fn heat_with_both_riding() -> Heat {
+  var heat = heat_with_crest_at(0.0, holder: :player)
+  catch_wave(edit heat, :rival, number: test_wave - 1)
+  wait_while_rival_rides(edit heat, now => crest(now, 5.0).steepness() >= 0.75)
+  expect holder(heat) == :player
+
+  catch_wave(edit heat, :player)
+  expect holder(heat) == :rival
+  heat
+}
+
+test "my tow ends while the rival rides, so I take priority, and keep it when its tow ends" {
+  var heat = heat_with_both_riding()
+  heat.kick_out()
+  wait_while_rival_rides(edit heat, now => {
+    if now.player.surfer is :paddling(_) { return true }
+    expect holder(now) == :rival
+    false
+  })
+
+  expect holder(heat) == :player
+
+  act(edit heat, :rival, :kick_out)
+  wait(edit heat, 130)
+  expect surfer(heat, :rival).surfer is :paddling(_) and holder(heat) == :player
+}
+
+test "a tow that ends a tick before the other's takes priority, and on the same tick it doesn't" {
+  (ticks_apart, expected) = each((1, Side.player), (0, Side.rival))
+  var heat = heat_with_both_riding()
+  heat.kick_out()
+  wait(edit heat, ticks_apart)
+  act(edit heat, :rival, :kick_out)
+  wait(edit heat, 130)
+  expect Side.all.all(side => surfer(heat, side).surfer is :paddling(_))
+  expect holder(heat) == expected
+}
+
+test "after the horn, the heat waits for either's ride, and the other can't catch a wave" {
+  rider = each(Side.all)
+  var heat = heat_with_crest_at(66.0, holder: rider)
+  put(edit heat, rider, along: 35.0, ahead: 3.0, y_speed: 3.7, number: test_wave - 1)
+  wait(edit heat, 1)
+  put(edit heat, opposite(rider), along: -5.0, ahead: 1.0, y_speed: 3.7)
+
+  var last_tick = with_ticks_left(heat, 1)
+  expect paddles_into_wave(edit last_tick, opposite(rider))
+
+  heat = with_ticks_left(heat, 0)
+  expect not paddles_into_wave(edit heat, opposite(rider)) and not heat.is_over()
+
+  act(edit heat, rider, :kick_out)
+  expect heat.is_over() and surfer(heat, rider).card.rides == [0]
+}
