@@ -15,6 +15,8 @@ pub table Advice | words: Str                                      | is_urgent: 
   move_left      | "Too deep on this side for the next wave. Paddle towards the peak ←." | false
   move_right     | "Too deep on this side for the next wave. Paddle towards the peak →." | false
   paddle         | "PADDLE! Hold ↓"                                | true
+  rivals_wave    | "This wave is the rival's. Let it pass."        | false
+  time_up        | "Time's up. The rival is finishing its ride."   | false
   pump           | "Pump for pace: ↑ when you're low on the face, ↓ when you're high." | false
   race           | "The section ahead is about to fall. Race it!"  | true
   cut_back       | "Too far ahead. Cut back towards the break."    | false
@@ -36,6 +38,11 @@ pub fn advice(heat: Heat) -> Advice {
       and ride.is_coming_round()
       and not heat.sea.wave(number).crest_at(ride.x).is_broken() {
     result is not :cut_back | :turn_out
+  }
+
+  if heat.contest is some(contest) and heat.player.surfer is :paddling(_) {
+    if heat.ticks_left == 0 { return :time_up }
+    if contest.shuts_out(:player, heat.player, heat.sea) { return :rivals_wave }
   }
 
   advice_for(heat.player.surfer, heat.sea)

@@ -1,4 +1,5 @@
-import ./heat { current_ride, heat_with_ride, meters_back, paddling_at, pump_for }
+import ./contest { act, catch_wave, heat_with_crest_at, put }
+import ./heat { current_ride, heat_with_ride, meters_back, paddling_at, pump_for, with_ticks_left }
 
 // Does what the advice says, and nothing cleverer.
 pub fn follow_advice(edit heat: Heat) {
@@ -11,7 +12,7 @@ pub fn follow_advice(edit heat: Heat) {
     :cut_back | :turn_out => if current_ride(heat) is some(ride) {
       heat.press(if ride.is_going_right { :left } else { :right })
     }
-    :wait | :lull | :pump | :race | :hang_on | :rest => {}
+    :wait | :lull | :rivals_wave | :time_up | :pump | :race | :hang_on | :rest => {}
   }
 
   if current_ride(heat) is some(ride) {
@@ -253,4 +254,26 @@ test "alone, the same keys at the same ticks give the rides that they always hav
   var heat = Heat.new(seed)
   play(edit heat, rides: 99)
   expect "{heat.player.card.rides}" == rides and heat.sea.ticks == last_tick
+}
+
+test "the advice says that a wave is the rival's once it's called, and after it's been ridden" {
+  var heat = heat_with_crest_at(66.0, holder: :rival)
+  put(edit heat, :rival, along: -5.0, ahead: 10.0)
+  put(edit heat, :player, along: 5.0, ahead: 3.0, y_speed: 3.7)
+  expect advice(heat) == :paddle
+
+  act(edit heat, :rival, :press(:down))
+  expect advice(heat) == :rivals_wave
+
+  catch_wave(edit heat, :rival)
+  act(edit heat, :rival, :kick_out)
+  put(edit heat, :player, along: each(5.0, 35.0), ahead: each(3.0, 30.0))
+  expect advice(heat) == :rivals_wave
+}
+
+test "the advice is to paddle for a wave that I've called, but not after the horn" {
+  var heat = heat_with_crest_at(66.0, holder: :player)
+  put(edit heat, :player, along: 5.0, ahead: 10.0)
+  heat.press(:down)
+  expect advice(heat) == :paddle and advice(with_ticks_left(heat, 0)) == :time_up
 }

@@ -24,6 +24,14 @@ fn is_shut_out(surfer: Competitor, other: Competitor, others_call: Int?, sea: Se
   surfer.next_wave(sea) is some(number) and (other.waves.has(number) or others_call == some(number))
 }
 
+pub fn Contest.shuts_out(self, side: Side, player: Competitor, sea: Sea) -> Bool {
+  others_call = if @holder == side { none } else { @called }
+  match side {
+    :player => is_shut_out(player, @rival, others_call, sea)
+    :rival => is_shut_out(@rival, player, others_call, sea)
+  }
+}
+
 // Moves both surfers on by a tick, on a sea that has just done so.
 pub fn Contest.advance(edit self, edit player: Competitor, sea: Sea, is_in_time: Bool) {
   changes_hands = match @holder {
@@ -78,8 +86,9 @@ fn wave_being_called(holder: Competitor, other: Competitor, sea: Sea) -> Int? {
   if paddler.y - crest.y <= calling_distance { number } else { none }
 }
 
-// Between ticks, the rival may press a key.
+// Between ticks, the rival may press a key. It doesn't paddle for a wave that it can't have.
 pub fn Contest.let_rival_act(edit self, player: Competitor, sea: Sea) {
+  if @shuts_out(:rival, player, sea) { return }
   if @tactics.choose(@rival.surfer, sea) is some(action) { @apply(action, player, sea) }
 }
 
