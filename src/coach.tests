@@ -1,4 +1,5 @@
 import ./contest { act, catch_wave, heat_with_crest_at, put }
+import ./tactics { Skill }
 import ./heat { current_ride, heat_with_ride, meters_back, paddling_at, pump_for, with_ticks_left }
 
 // Does what the advice says, and nothing cleverer.
@@ -21,8 +22,8 @@ pub fn follow_advice(edit heat: Heat) {
   }
 }
 
-// A player who looks at the screen three times a second.
-fn play(edit heat: Heat, rides: Size, goes_left: Bool = false) {
+// A player who looks at the screen three times a second, unless told otherwise.
+pub fn play(edit heat: Heat, rides: Size, goes_left: Bool = false, ticks_between_looks: Int = 8) {
   while not heat.is_over() and heat.player.card.rides.size < rides {
     follow_advice(edit heat)
     if goes_left
@@ -31,7 +32,7 @@ fn play(edit heat: Heat, rides: Size, goes_left: Bool = false) {
       heat.press(:left)
     }
 
-    for _ in 0..8 {
+    for _ in 0..ticks_between_looks {
       was_riding = current_ride(heat) is not none
       heat.advance()
       if not was_riding and current_ride(heat) is some(ride) {
@@ -55,6 +56,17 @@ test "following the advice gets two good rides on both arms of the first hundred
   set_time_limit(120s)
   var heat = Heat.new(each(0..100))
   play(edit heat, rides: 2, goes_left: each(false, true))
+  expect heat.player.card.second_best >= 100
+}
+
+test "against any rival, following the advice gets two good rides on either arm of any reef" (
+  seed: Int,
+  skill: Skill,
+  goes_left: Bool,
+) {
+  set_time_limit(120s)
+  var heat = Heat.new(seed, skill)
+  play(edit heat, rides: 2, goes_left: goes_left)
   expect heat.player.card.second_best >= 100
 }
 

@@ -2,15 +2,15 @@
 import random
 import ./coach
 import ./competitor { Action, Surfer }
-import ./curves { mix }
+import ./curves { mix, smooth_ramp }
 import ./ride { Ride }
 import ./sea { Sea }
 
 // Every rival takes the same advice as the player. A better one looks at it more often, and has a
 // shorter reach, which fits more turns into a ride.
 pub table Skill | ticks_between_looks: Int | shortest_reach: F64 | longest_reach: F64 {
-  novice        | 12                       | 0.4                 | 0.46
-  club          | 2                        | 0.14                | 0.34
+  novice        | 12                       | 0.34                | 0.42
+  club          | 1                        | 0.15                | 0.39
   pro           | 1                        | 0.15                | 0.15
 }
 
@@ -20,10 +20,12 @@ pub type Tactics {
   reach: F64,
 }
 
-// A rival has good days and bad, but is always in the same form on the same reef.
+// A rival has good days and bad, but is always in the same form on the same reef. Few of its days
+// are middling, so that the club surfer is a match for quick players and slow ones.
 pub fn Tactics.new(skill: Skill, seed: Int) -> Tactics {
   var rng = random.stream(seed, 2)
-  Tactics { skill, reach: mix(skill.shortest_reach, skill.longest_reach, rng.float()) }
+  form = smooth_ramp(0.0, 1.0, rng.float())
+  Tactics { skill, reach: mix(skill.longest_reach, skill.shortest_reach, form) }
 }
 
 pub fn Tactics.choose(self, surfer: Surfer, sea: Sea) -> Action? {
