@@ -1,6 +1,8 @@
+import random
+import ./coach { follow_advice }
 import ./competitor { with_scores, with_surfer }
 import ./heat { Heat, advance_without_tactics, with_contest, with_player, with_ticks_left }
-import ./paddler { Paddler }
+import ./paddler { Arrow, Paddler }
 import ./wave { Crest }
 
 // In these tests the rival presses only the keys that the test does. On reef 1, wave 2 is steep
@@ -138,10 +140,10 @@ test "letting a called wave pass hands over priority, and the other may catch it
 
 test "stopping early, paddling another way or paddling for a broken wave isn't a call" {
   (crest_y, ahead, arrow) = each(
-    (20.0, 16.0, paddler.Arrow.down),
-    (20.0, 11.0, paddler.Arrow.up),
-    (20.0, 11.0, paddler.Arrow.left),
-    (84.0, 11.0, paddler.Arrow.down),
+    (20.0, 16.0, Arrow.down),
+    (20.0, 11.0, Arrow.up),
+    (20.0, 11.0, Arrow.left),
+    (84.0, 11.0, Arrow.down),
   )
   var heat = heat_with_crest_at(crest_y, holder: :player)
   put(edit heat, :player, along: 5.0, ahead: ahead)
@@ -242,4 +244,102 @@ test "after the horn, the heat waits for either's ride, and the other can't catc
 
   act(edit heat, rider, :kick_out)
   expect heat.is_over() and surfer(heat, rider).card.rides == [0]
+}
+
+// Keeps track of priority from the ticket's words, seeing only where the surfers are.
+type Referee { holder: Side = :rival, called: Int? = none, riders: Map<Int, Side> = Map() }
+
+fn Referee.watch_for_call(edit self, heat: Heat) {
+  if @called is none
+      and surfer(heat, @holder).surfer is :paddling(paddler)
+      and paddler.facing is :down
+      and paddler.stroke_left > 0.0
+      and heat.sea.next_wave_at(paddler.x, paddler.y) is some(number) {
+    behind = heat.sea.wave(number).crest_at(paddler.x)
+    if not behind.is_broken() and not @riders.has(number) and paddler.y - behind.y <= 12.0 {
+      @called = number
+    }
+  }
+
+  expect holder(heat) == @holder and contest_of(heat).called == @called
+}
+
+fn Referee.watch_tick(edit self, before: [Competitor], heat: Heat) {
+  var next_holder = @holder
+  for was in before {
+    (side, now) = (was.side, surfer(heat, was.side))
+    if was.surfer is :paddling(_) and now.surfer is :riding(number, _) {
+      expect @riders.get(number) != some(opposite(side))
+      expect side == @holder or @called != some(number)
+      @riders[number] = side
+      if side == @holder { next_holder = opposite(side) }
+    }
+
+    if was.surfer is :towed(_)
+        and now.surfer is :paddling(_)
+        and surfer(heat, opposite(side)).surfer is :riding(_, _) | :towed(_) {
+      next_holder = side
+    }
+  }
+
+  if @called is some(number)
+      and surfer(heat, @holder).surfer is :paddling(paddler)
+      and heat.sea.wave(number).crest_at(paddler.x).y > paddler.y {
+    next_holder = opposite(@holder)
+  }
+
+  if next_holder != @holder { (@holder, @called) = (next_holder, none) }
+
+  @watch_for_call(heat)
+}
+
+// Both paddle for every wave, whoever's it is, and press stray keys.
+test "when both fight for every wave, priority goes as a referee would give it" (seed: Int) {
+  set_time_limit(120s)
+  var heat = with_ticks_left(Heat.new(seed, :pro), 2000), rng = random.new(seed)
+  var referee = Referee {}
+  tactics = contest_of(heat).tactics
+  while not heat.is_over() {
+    for side in Side.all {
+      action = if rng.chance(0.01) {
+        Action.kick_out
+      } else if rng.chance(0.03) {
+        :press(rng.choice(Arrow.all) else panic("there are arrows"))
+      } else {
+        tactics.choose(surfer(heat, side).surfer, heat.sea) else continue
+      }
+
+      act(edit heat, side, action)
+      referee.watch_for_call(heat)
+    }
+
+    before = Side.all.map(side => surfer(heat, side))
+    wait(edit heat, 1)
+    referee.watch_tick(before, heat)
+  }
+
+  expect not referee.riders.is_empty()
+}
+
+// What a tick, and then a key, would do to a surfer who had the sea to themselves.
+fn alone_after(take competitor: Competitor, sea: Sea, may_catch: Bool, key: Action?) -> Competitor {
+  competitor.advance(sea, may_catch)
+  if key is some(action) { competitor.act(action, sea) }
+  competitor
+}
+
+test "all through a heat, the rival does only what one key could, and my ride is as it'd be alone" {
+  var heat = Heat.new(each(3, 7), each(Skill.all))
+  keys: List<Action?> = [none, :kick_out, :press(:up), :press(:down), :press(:left), :press(:right)]
+  while not heat.is_over() {
+    follow_advice(edit heat)
+    (player, rival) = (copy heat.player, surfer(heat, :rival))
+    heat.advance()
+    after = surfer(heat, :rival)
+    expect keys.any(key => alone_after(rival, heat.sea, after.is_riding(), key) == after)
+    expect not player.is_riding() or heat.player == alone_after(player, heat.sea, true, none)
+  }
+
+  card = surfer(heat, :rival).card
+  expect card.rides.size > 2 and card.total() == card.rides.sorted().last_items(2).sum()
 }
