@@ -3,6 +3,7 @@ import ./camera { Camera }
 import ./figure { Mark }
 import ./heat { Heat }
 import ./paddler { Arrow }
+import ./tactics { Skill }
 import ./timing { Metronome }
 
 // How many ticks the board's track lasts.
@@ -15,6 +16,8 @@ pub type Stage = title | surfing | paused | results
 
 pub type App {
   pub readonly reef_number: ReefNumber,
+  // The rival for the next heat. On the results, that may not be the one who has just surfed.
+  pub readonly chosen_rival: Skill?,
   pub readonly heat: Heat,
   pub readonly camera: Camera,
   pub readonly stage: Stage = :title,
@@ -31,7 +34,10 @@ pub type App {
   // A heat is left only for its results, and only once time is up and the last ride has ended.
   claim every method {
     if old @stage is :surfing | :paused and @stage is not :surfing | :paused {
-      @stage is :results and @heat.ticks_left == 0 and @heat.player.surfer is not :riding(_, _)
+      @stage is :results
+        and @heat.ticks_left == 0
+        and @heat.player.surfer is not :riding(_, _)
+        and (if @heat.contest is some(contest) { contest.rival.surfer is not :riding(_, _) })
     }
   }
   // A pause stops everything.
@@ -39,9 +45,9 @@ pub type App {
     if old @stage is :paused { identical(@heat, old @heat) }
   }
 
-pub fn App.new(reef_number: ReefNumber) -> App {
-  heat = Heat.new(reef_number)
-  App { reef_number, camera: Camera.on(heat), heat }
+pub fn App.new(reef_number: ReefNumber, chosen_rival: Skill? = none) -> App {
+  heat = Heat.new(reef_number, chosen_rival)
+  App { reef_number, chosen_rival, camera: Camera.on(heat), heat }
 }
 
 // `now` is how long the program has been running.
@@ -87,10 +93,27 @@ pub fn App.toggle_pause(edit self) {
 fn App.start_clock(edit self) { (@stage, @metronome) = (:surfing, Metronome.new()) }
 
 pub fn App.surf_again(edit self) {
-  if @stage is :results { self = App { ..App.new(@reef_number), stage: :surfing } }
+  if @stage is :results {
+    self = App { ..App.new(@reef_number, @chosen_rival), stage: :surfing }
+  }
 }
 
 // After the last reef comes reef 0.
 pub fn App.next_reef(edit self) {
-  if @stage is :title | :results { self = App.new(@reef_number +% 1) }
+  if @stage is :title | :results { self = App.new(@reef_number +% 1, @chosen_rival) }
+}
+
+table rival_after(rival: Skill?) -> Skill? {
+  none          => :novice
+  some(:novice) => :club
+  some(:club)   => :pro
+  some(:pro)    => none
+}
+
+pub fn App.next_rival(edit self) {
+  match @stage {
+    :title => self = App.new(@reef_number, rival_after(@chosen_rival))
+    :results => @chosen_rival = rival_after(@chosen_rival)
+    :surfing | :paused => {}
+  }
 }

@@ -1,4 +1,5 @@
 import ./coach { follow_advice }
+import ./contest { contest_of }
 import ./heat { current_ride, heat_with_ride, with_ticks_left }
 
 // Starts or resumes the heat, and follows the advice.
@@ -65,4 +66,40 @@ test "ticks that a slow frame missed are played" {
   app.catch_up(40ms)
   app.catch_up(240ms)
   expect app.heat.ticks_left == heat.heat_ticks - 6
+}
+
+fn is_same(one: Heat, other: Heat) -> Bool {
+  one.player == other.player
+    and one.contest == other.contest
+    and one.sea.waves == other.sea.waves
+    and (one.sea.ticks, one.ticks_left) == (other.sea.ticks, other.ticks_left)
+}
+
+test "a pause while the rival rides changes nothing, and r then starts afresh with the next rival" {
+  var app = App.new(7, :club)
+  play_until(edit app, now => contest_of(now.heat).rival.is_riding())
+  var unpaused = copy app
+  app.toggle_pause()
+  for _ in 0..250 { app.tick() }
+  app.toggle_pause()
+  play_until(edit app, now => now.stage is :results)
+  play_until(edit unpaused, now => now.stage is :results)
+  expect is_same(app.heat, unpaused.heat)
+
+  app.next_rival()
+  expect app.stage is :results and is_same(app.heat, unpaused.heat)
+
+  app.surf_again()
+  contest = contest_of(app.heat)
+  expect app.stage is :surfing and is_same(app.heat, Heat.new(7, :pro)) and contest.holder is :rival
+  expect app.heat.player.card.rides.is_empty() and contest.rival.card.rides.is_empty()
+}
+
+test "the same reef, rival and keys give the same heat, however the rival was chosen" {
+  var given = App.new(7, :novice), stepped = App.new(6)
+  stepped.next_rival()
+  stepped.next_reef()
+  play_until(edit given, now => now.stage is :results)
+  play_until(edit stepped, now => now.stage is :results)
+  expect is_same(given.heat, stepped.heat)
 }

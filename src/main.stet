@@ -1,4 +1,4 @@
-// surf [REEF]
+// surf [REEF] [--rival novice|club|pro]
 //
 // Just Ahead of the Break: a surfing game that fills the terminal.
 import cli
@@ -7,14 +7,16 @@ import screen_io { ScreenIo }
 import terminal
 import extra/term_ui as ui
 import ./app { App, ReefNumber }
+import ./tactics { Skill }
 import ./view
 
 // Pick a wave, paddle into it and surf along its breaking edge.
 data Options {
   reef: ReefNumber?,  // the number of the reef to surf, which is otherwise random
+  rival: Skill?,      // the computer surfer to compete with
 }
 
-Options is cli.Cli { reef as "REEF" }
+Options is cli.Cli { reef as "REEF", rival as "--rival" }
 
 // A random reef gets a number that's short enough to remember.
 const random_reefs = 10_000
@@ -37,14 +39,20 @@ fn run_on_screen(edit app: App) -> ui.Ending {
   ending
 }
 
+fn parting_line(app: App) -> Text {
+  line = "Reef {app.reef_number}: {app.heat.player.card.total()} points"
+  contest = app.heat.contest else return line
+  "{line}, {contest.tactics.skill.name} {contest.rival.card.total()}"
+}
+
 fn main() -> u8 {
   options = cli.read<Options>("surf") catch e { return cli.report(e) }
-  var app = App.new(options.reef else ReefNumber(Random.below(random_reefs)))
+  var app = App.new(options.reef else ReefNumber(Random.below(random_reefs)), options.rival)
   ending = run_on_screen(edit app) catch e {
     return io.report(1, "surf: can't use the terminal: {e}")
   }
 
-  Console.print("Reef {app.reef_number}: {app.heat.player.card.total()} points")
+  Console.print(parting_line(app))
   match ending {
     :quit => 0
     :interrupted => 130  // as a shell reports Ctrl-C

@@ -2,7 +2,9 @@
 import sockets { FakeSignals }
 import system { FakeEnv, FakeLog, FakeStdin, FakeStdout }
 import unix { FakeTerminal }
+import ./app { play_until }
 import ./coach
+import ./contest { contest_of }
 import ./heat { Heat, current_ride }
 import ./timing { tick_time }
 
@@ -79,6 +81,33 @@ test "with no number, each run has a reef of its own" {
 test "a reef that isn't a number in range is refused" {
   Env.arguments = [each("pipeline", "-1", "4294967296")]
   expect main() == 2
+}
+
+test "v changes the rival, n keeps it, and its total is printed on the way out" {
+  run_as_written()
+  (keys, line) = each(
+    ("q", "Reef 7: 0 points, club 0\n"),
+    ("vn q", "Reef 8: 0 points, pro 0\n"),
+    ("VVn q", "Reef 8: 0 points\n"),
+    ("vvv vpvq", "Reef 7: 0 points, novice 0\n"),
+  )
+  Env.arguments = ["7", "--rival", "club"]
+  Stdin.after(1s, keys)
+  expect main() == 0 and Stdout.out.ends_with(line)
+}
+
+test "any other rival is refused, without taking over the screen" {
+  Env.arguments = ["7", "--rival", each("ace", "none", "Pro", "")]
+  expect main() == 2 and Stdout.out.is_empty() and Log.lines.any(line => line.contains("--rival"))
+}
+
+test "the line on the way out is for the heat that was surfed, whatever is chosen on its results" {
+  var app = App.new(7, :club)
+  play_until(edit app, now => now.stage is :results)
+  app.next_rival()
+  (mine, rivals) = (app.heat.player.card.total(), contest_of(app.heat).rival.card.total())
+  expect 0 < mine and 0 < rivals and mine != rivals
+  expect parting_line(app) == "Reef 7: {mine} points, club {rivals}"
 }
 
 // Makes a move, and returns the key for it. A ride is pumped until it's worth `target`.

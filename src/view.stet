@@ -33,6 +33,7 @@ pub fn show(edit app: App, has_color: Bool) {
       :char('p') => app.toggle_pause()
       :char('r') => app.surf_again()
       :char('n') => app.next_reef()
+      :char('v') => app.next_rival()
       :char('q') => ui.quit()
       other => app.press(arrow_for(other) else return false)
     }
