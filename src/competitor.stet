@@ -24,12 +24,15 @@ pub fn Tow.is_moving(self) -> Bool { @seconds_left < tow_travel_seconds }
 
 pub type Surfer = paddling(Paddler) | riding(wave_number: Int, Ride) | towed(Tow)
 
+pub data FinishedRide { ending: Ending, score: Size }
+
 pub type Competitor {
   pub readonly side: Side,
   pub readonly surfer: Surfer,
   pub readonly card: Scorecard,
   // The numbers of the waves that they've caught.
   pub readonly waves: List<Int> = [],
+  pub readonly last_ride: FinishedRide? = none,
 }
 
 // The rides on the card after the surfer goes from `before` to `after`. A ride is added when it
@@ -216,6 +219,7 @@ fn paddle(edit paddler: Paddler, sea: Sea) -> Int? {
 
 fn Competitor.end_ride(edit self, ending: Ending, ride_score: Size, sea: Sea) {
   if ending.is_completed { @card.add(ride_score) }
+  @last_ride = FinishedRide { ending, score: ride_score }
   seconds_left = if ending.is_completed { tow_seconds } else { tow_seconds_after_wipeout }
   @surfer = :towed(Tow { from: @position(sea), ending, ride_score, seconds_left })
 }

@@ -7,6 +7,16 @@ pub fn with_scores(take competitor: Competitor, rides: [Size]) -> Competitor {
   competitor
 }
 
+pub fn after_ride(
+  take competitor: Competitor,
+  ending: Ending,
+  score: Size,
+  sea: Sea,
+) -> Competitor {
+  competitor.end_ride(ending, score, sea)
+  competitor
+}
+
 test "the rival starts, and is towed back, as far left of the peak as the player is right" {
   sea = Sea.new(each(0..5))
   (x, y) = Competitor.new(:player, sea).position(sea)

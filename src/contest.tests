@@ -1,8 +1,9 @@
 import random
 import ./coach { follow_advice }
-import ./competitor { with_scores, with_surfer }
+import ./competitor { after_ride, with_scores, with_surfer }
 import ./heat { Heat, advance_without_tactics, with_contest, with_player, with_ticks_left }
 import ./paddler { Arrow, Paddler }
+import ./ride { Ending }
 import ./wave { Crest }
 
 // In these tests the rival presses only the keys that the test does. On reef 1, wave 2 is steep
@@ -27,6 +28,11 @@ fn set_surfer(edit heat: Heat, take competitor: Competitor) {
 pub fn with_cards(take heat: Heat, mine: [Size], rivals: [Size]) -> Heat {
   set_surfer(edit heat, with_scores(surfer(heat, :player), mine))
   set_surfer(edit heat, with_scores(surfer(heat, :rival), rivals))
+  heat
+}
+
+pub fn with_rival_finished(take heat: Heat, ending: Ending, score: Size) -> Heat {
+  set_surfer(edit heat, after_ride(surfer(heat, :rival), ending, score, heat.sea))
   heat
 }
 

@@ -1,16 +1,22 @@
 // The lines of text around the picture: the score above it, and readings and advice below.
 import extra/tui { Frame, Style }
 import ./coach
-import ./competitor { Tow }
+import ./competitor { FinishedRide, Tow }
+import ./contest { Contest }
 import ./curves { ramp }
 import ./heat { Heat }
 import ./paddler { Paddler, speed_to_catch }
 import ./ride { Ending, Ride }
+import ./scoring { Scorecard }
 import ./sea { Sea }
+import ./tactics { Skill }
 import ./timing { ticks_per_second }
 import ./wave { Wave }
 
-pub const rows_above = 1
+pub fn rows_above(heat: Heat) -> Size {
+  if heat.contest is none { 1 } else { 2 }
+}
+
 pub const rows_below = 2
 
 const label_style = Style { dim: true }
@@ -27,8 +33,25 @@ pub table ending_words(ending: Ending) -> Str {
   :wiped_out   => "WIPEOUT"
 }
 
+pub table rival_title(skill: Skill) -> Str {
+  :novice => "Novice"
+  :club   => "Club"
+  :pro    => "Pro"
+}
+
+// How one of the rival's rides ended, with its points.
+pub fn rival_ride_words(ride: FinishedRide) -> Text {
+  match ride.ending {
+    :kicked_out => "kicked out, {ride.score}"
+    :left_behind => "left behind, {ride.score}"
+    :rode_in => "rode it in, {ride.score}"
+    :wiped_out => "wiped out, {ride.score} lost"
+  }
+}
+
 pub fn draw(edit frame: Frame, heat: Heat) {
   draw_score(edit frame, heat)
+  if heat.contest is some(contest) { draw_contest(edit frame, contest, heat.player.card) }
 
   frame.put(1, frame.rows - 2, "", value_style)
   match heat.player.surfer {
@@ -58,6 +81,22 @@ fn draw_score(edit frame: Frame, heat: Heat) {
   trend = if heat.sea.is_tide_rising() { "rising" } else { "falling" }
   reading(edit frame, "Tide", "{if tide < 0.0 { "-" } else { "+" }}{meters(tide.abs())} {trend}")
   frame.append("p pause  q quit", label_style)
+}
+
+fn draw_contest(edit frame: Frame, contest: Contest, mine: Scorecard) {
+  frame.put(1, 1, "", value_style)
+  reading(edit frame, "Priority", if contest.holder is :player { "yours" } else { "rival" })
+  frame.append("{standing(mine, contest.rival.card)}   ", value_style)
+  frame.append("{rival_title(contest.tactics.skill)} ", label_style)
+  frame.append("{contest.rival.card.total()}", value_style)
+  if contest.rival.last_ride is some(ride) {
+    frame.append(" (last: {rival_ride_words(ride)})", Style {})
+  }
+}
+
+fn standing(mine: Scorecard, rivals: Scorecard) -> Text {
+  if rivals.beats(mine) { return "Needs {mine.needs(rivals)}" }
+  if mine.beats(rivals) { "Rival needs {rivals.needs(mine)}" } else { "Level" }
 }
 
 fn paddling_readings(edit frame: Frame, paddler: Paddler, sea: Sea) {

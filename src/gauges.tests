@@ -1,10 +1,13 @@
+import ./contest {
+  act, catch_wave, contest_of, heat_with_crest_at, with_cards, with_rival_finished,
+}
 import ./heat {
   current_ride, heat_with_ride, heat_with_wipeout, pump_for, with_rides, with_ticks_left,
 }
 import ./reef
 
 fn lines_for(heat: Heat) -> List<Text> {
-  var frame = Frame.new((80, 3))
+  var frame = Frame.new((80, rows_above(heat) + rows_below))
   draw(edit frame, heat)
   frame.text().lines().map(line => "{line}")
 }
@@ -111,4 +114,47 @@ test "the speed bar is full just when the board is fast enough for the next wave
   var frame = Frame.new((80, 1))
   paddling_readings(edit frame, Paddler { x: 150.0, y: 70.0, y_speed: share * needed }, sea)
   expect frame.text().contains(shown)
+}
+
+test "what's needed is shown for whoever is losing, and doesn't change during a ride" {
+  cases: List<(List<Size>, Str)> = [
+    ([500, 300], "Needs 501"),
+    ([700, 100], "Needs 300"),
+    ([], "Needs 1000"),
+    ([500, 500], "Needs 501"),
+    ([600, 400], "Level"),
+    ([700, 350], "Rival needs 451"),
+  ]
+  (mine, shown) = each(cases)
+  var heat = with_cards(heat_with_crest_at(66.0, holder: :rival), mine, [600, 400])
+  expect lines_for(heat)[1] == " Priority rival   {shown}   Club 1000"
+
+  // I take one wave, and the rival then takes the next.
+  catch_wave(edit heat, :player)
+  while contest_of(heat).rival.surfer is not :riding(_, ride) or ride.score() == 0 {
+    pump_for(edit heat, 1)
+    expect lines_for(heat)[1].ends_with("   {shown}   Club 1000")
+  }
+
+  expect current_ride(heat) is some(ride) and ride.score() > 0
+}
+
+test "priority is shown as it changes hands, and the rival's ride as it ends" {
+  var heat = heat_with_crest_at(66.0, holder: :rival)
+  catch_wave(edit heat, :rival)
+  expect lines_for(heat)[1] == " Priority yours   Level   Club 0"
+
+  act(edit heat, :rival, :kick_out)
+  expect lines_for(heat)[1] == " Priority yours   Level   Club 0 (last: kicked out, 0)"
+}
+
+test "every ending of the rival's ride fits in 80 columns, with its points" {
+  (ending, shown) = each(
+    (Ending.kicked_out, "2234 (last: kicked out, 1234)"),
+    (Ending.left_behind, "2234 (last: left behind, 1234)"),
+    (Ending.rode_in, "2234 (last: rode it in, 1234)"),
+    (Ending.wiped_out, "1000 (last: wiped out, 1234 lost)"),
+  )
+  heat = with_cards(Heat.new(2, :novice), [2000, 2000], [1000])
+  expect lines_for(with_rival_finished(heat, ending, 1234))[1].ends_with("   Novice {shown}")
 }

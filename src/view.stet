@@ -47,10 +47,11 @@ pub fn show(edit app: App, has_color: Bool) {
 }
 
 fn draw(edit frame: Frame, app: App, has_color: Bool) {
-  var sea = Frame.new((frame.columns, frame.rows - gauges.rows_above - gauges.rows_below))
+  rows_above = gauges.rows_above(app.heat)
+  var sea = Frame.new((frame.columns, frame.rows - rows_above - gauges.rows_below))
   draw_sea(edit sea, app, has_color)
   cards.draw(edit sea, app, center: (sea.columns - chart_columns(sea)) / 2)
-  frame.put_frame(0, gauges.rows_above, sea)
+  frame.put_frame(0, rows_above, sea)
   if app.stage is :surfing | :paused { gauges.draw(edit frame, app.heat) }
 }
 
