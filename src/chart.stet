@@ -1,8 +1,10 @@
 // The reef from above, with the open sea at the top.
+import ./competitor { Competitor, Side }
 import ./curves { ramp }
 import ./heat { Heat }
 import ./picture { Color, Picture, color, on_scale, pixel, white }
 import ./reef
+import ./sea { Sea }
 import ./wave
 
 const depth_colors = [
@@ -20,7 +22,23 @@ const contour_interval = 0.5
 
 pub const break_line_color = color(0xffd24a)
 pub const surfer_color = color(0xff3b30)
+pub const rival_color = color(0xe08cff)
 const crest_color = color(0x03122e)
+
+pub table color_for(side: Side) -> Color {
+  :player => surfer_color
+  :rival  => rival_color
+}
+
+// What a surfer is drawn with when there are no colors.
+pub table symbol_for(side: Side) -> Char {
+  :player => '█'
+  :rival  => 'R'
+}
+
+// The player is a plus and the rival is a cross, so that neither can hide all of the other.
+const plus = [(0, 0), (-1, 0), (1, 0), (0, -1), (0, 1)]
+const cross = [(0, 0), (-1, -1), (1, -1), (-1, 1), (1, 1)]
 
 pub fn water_color(depth: F64) -> Color { on_scale(depth_colors, depth) }
 
@@ -71,10 +89,16 @@ fn draw(edit picture: Picture, heat: Heat, window: Window) {
     }
   }
 
-  (x, y) = heat.position()
+  if heat.contest is some(contest) { mark(edit picture, contest.rival, heat.sea, window) }
+  mark(edit picture, heat.player, heat.sea, window)
+}
+
+fn mark(edit picture: Picture, competitor: Competitor, sea: Sea, window: Window) {
+  side = competitor.side
+  (x, y) = competitor.position(sea)
   (column, row) = (pixel((x - window.left) / window.scale), window.row_of(y))
-  for (right, down) in [(0, 0), (-1, 0), (1, 0), (0, -1), (0, 1)] {
-    picture.paint_solid(column + right, row + down, surfer_color)
+  for (right, down) in if side is :player { plus } else { cross } {
+    picture.paint_solid(column + right, row + down, color_for(side), symbol_for(side))
   }
 }
 

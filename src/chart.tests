@@ -1,3 +1,5 @@
+import extra/tui { Frame }
+import ./contest { contest_of }
 import ./heat { heat_with_ride, paddling_at, pump_for }
 import ./paddler
 
@@ -82,4 +84,16 @@ test "the chart shows the depth with the tide, and the line where the wave broke
   }
 
   expect count_pixels(picture, paint => paint == break_line_color) == 1
+}
+
+test "both charts show both surfers, however close they are, even without colors" {
+  var heat = Heat.new(1, :club), picture = Picture.new(20, 20), frame = Frame.new((20, 20))
+  (x, y) = contest_of(heat).rival.position(heat.sea)
+  heat = paddling_at(heat, x + 4.0 * F64(each(-3..=3)), y + 4.0 * F64(each(-3..=3)))
+  if each(true, false) { draw_whole(edit picture, heat) } else { draw_nearby(edit picture, heat) }
+  expect count_pixels(picture, paint => paint == surfer_color) == 5
+  expect count_pixels(picture, paint => paint == rival_color) >= 2
+
+  picture.show(edit frame, 0, has_color: false)
+  expect frame.text().contains("█") and frame.text().contains("R")
 }

@@ -1,4 +1,6 @@
 import ./camera { Camera }
+import ./chart { count_pixels, rival_color, surfer_color }
+import ./contest { heat_with_crest_at, put }
 import ./heat { current_ride, heat_with_ride, heat_with_wipeout, pump_for }
 
 // The highest row in which the vest is drawn.
@@ -37,7 +39,7 @@ fn is_posed(heat: Heat, pose: [Str]) -> Bool {
   draw(edit drawn, heat, [], lens)
 
   (x, y) = heat.position()
-  stamp(edit expected, pose, place(heat, lens, x, y), false)
+  stamp(edit expected, pose, place(heat.sea, lens, x, y), false, :player)
   drawn == expected and drawn != Picture.new(60, 21)
 }
 
@@ -47,4 +49,20 @@ test "the surfer is in the water after a wipeout, and on the board after kicking
   var heat = heat_with_ride()
   heat.kick_out()
   expect is_posed(heat, sitting)
+}
+
+test "the rival is drawn when it's in view, and not when it's off to the side or behind the camera" {
+  (along, ahead, is_seen) = each(
+    (-5.0, 20.0, true),
+    (15.0, -30.0, true),
+    (-100.0, 20.0, false),
+    (5.0, 90.0, false),
+    (5.0, 170.0, false),
+  )
+  var heat = heat_with_crest_at(50.0, holder: :rival), picture = Picture.new(60, 20)
+  put(edit heat, :player, along: 5.0, ahead: 20.0)
+  put(edit heat, :rival, along: along, ahead: ahead)
+  draw(edit picture, heat, [], Camera.on(heat).lens_for(picture))
+  expect (count_pixels(picture, paint => paint == rival_color) > 0) == is_seen
+  expect count_pixels(picture, paint => paint == surfer_color) > 0
 }

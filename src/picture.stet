@@ -46,8 +46,8 @@ pub type Picture {
   pub readonly width: Size,
   pub readonly height: Size,
   pixels: List<Color>,
-  // Pixels that have to stand out even without colors.
-  solid: Set<(Int, Int)> = Set(),
+  // Cells that have to stand out even without colors, and what to show in each.
+  solid: Map<(Int, Int), Char> = Map(),
 }
 
 // A black picture that fills this many cells.
@@ -62,9 +62,9 @@ pub fn Picture.paint(edit self, x: Int, y: Int, paint: Color) {
   if 0 <= x < @width and 0 <= y < @height { @pixels[y * @width + x] = paint }
 }
 
-pub fn Picture.paint_solid(edit self, x: Int, y: Int, paint: Color) {
+pub fn Picture.paint_solid(edit self, x: Int, y: Int, paint: Color, symbol: Char) {
   @paint(x, y, paint)
-  @solid.add((x, y))
+  @solid[(x, y.floor_div(2))] = symbol
 }
 
 pub fn Picture.tint(edit self, x: Int, y: Int, tint: Color, share: F64) {
@@ -82,8 +82,8 @@ pub fn Picture.show(self, edit frame: Frame, column: Int, has_color: Bool) {
       if has_color {
         style = Style { color: top.for_terminal(), background: bottom.for_terminal() }
         frame.put(column + x, row, if style.color == style.background { " " } else { "▀" }, style)
-      } else if @solid.has((x, 2 * row)) or @solid.has((x, 2 * row + 1)) {
-        frame.put(column + x, row, "█", Style {})
+      } else if @solid.get((x, row)) is some(symbol) {
+        frame.put(column + x, row, "{symbol}", Style {})
       } else {
         brightness = top.towards(bottom, 0.5).brightness()
         shade = (brightness * F64(shades.size)).to_int_clamped(0, shades.size - 1)

@@ -19,7 +19,8 @@ test "a scale blends between its stops, and holds its ends" {
 
 test "without colors, a solid pixel is a full block however dark it is" {
   var picture = Picture.new(2, 1), frame = Frame.new((2, 1))
-  picture.paint_solid(1, 1, black)
+  picture.paint_solid(1, 1, black, '█')
+  picture.paint_solid(0, -1, black, '█')
   picture.show(edit frame, 0, has_color: false)
   expect frame.text().trim_end() == " █"
 }

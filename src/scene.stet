@@ -9,7 +9,7 @@ const sky_colors = [(0.0, color(0x5b9fdc)), (0.7, color(0xb5d9ee)), (1.0, color(
 const haze_color = color(0x286eaa)
 
 // The water between these distances from the camera is drawn, and above it is the sky.
-const nearest = 30.0
+pub const nearest = 30.0
 const farthest = 330.0
 
 pub fn draw(edit picture: Picture, sea: Sea, lens: Lens) {
