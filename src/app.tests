@@ -12,6 +12,8 @@ pub fn play_until(edit app: App, is_done: fn(App) -> Bool) {
   }
 }
 
+pub fn with_heat(take app: App, take heat: Heat, stage: Stage) -> App { App { ..app, heat, stage } }
+
 test "the camera keeps up with the surfer for a whole heat" {
   var app = App.new(each(2, 6))
   play_until(edit app, now => {

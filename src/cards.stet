@@ -2,7 +2,8 @@
 import extra/tui { Frame, Style }
 import ./app { App }
 import ./coach
-import ./gauges { ending_words }
+import ./contest { Contest }
+import ./gauges { ending_words, rival_ride_words, rival_title }
 import ./scoring { Scorecard }
 
 const card_style = Style { color: :rgb(235, 245, 250), background: :rgb(4, 20, 48) }
@@ -19,7 +20,24 @@ const instructions: List<Text> = [
   "Turns score more near the breaking edge.",
   "Your best two rides in four minutes count.",
   "",
-  "Space start    n another reef    q quit",
+  "A rival, in violet or drawn as R, tries to beat your total.",
+  "Only one of you can ride each wave. The rival has priority first.",
+  "With priority, paddle in within 12 m of a wave to call it yours.",
+  "Catch a wave, or let a called one pass, and you hand priority over.",
+  "End a tow while the other is riding or being towed, and you take it.",
+]
+
+// With these, the title fits in 50 by 14.
+const brief_instructions: List<Text> = [
+  "Paddle  arrows or WASD. Hold ↓ to catch a wave.",
+  "Ride    ↓ drops, ↑ climbs, ← → cut back.",
+  "Finish  Space kicks out. A wipeout scores 0.",
+  "Turn near the break. Your best two rides count.",
+  "",
+  "Beat the rival. Only one of you gets each wave.",
+  "With priority, paddle in to call a wave yours.",
+  "Catch it or let it pass, and priority goes over.",
+  "The first back from a tow takes priority.",
 ]
 
 const callout_seconds = 1.2
@@ -27,11 +45,38 @@ const callout_seconds = 1.2
 // The results list this many rides on a line.
 const rides_per_line = 8
 
-// `center` is the column that the surfer is in.
-pub fn draw(edit frame: Frame, app: App, center: Int) {
+// The title and the results, which may take the whole screen.
+pub fn draw_card(edit frame: Frame, app: App) {
+  rival = "{app.chosen_rival?.name else "none"} (v to change)"
   match app.stage {
-    :title => card(edit frame, "JUST AHEAD OF THE BREAK  ·  Reef {app.reef_number}", instructions)
-    :results => card(edit frame, "TIME  ·  Reef {app.reef_number}", results(app.heat.player.card))
+    :title => {
+      keys: List<Text> = ["", "Rival: {rival}", "Space start    n another reef    q quit"]
+      lines = if fits(instructions + keys, frame) { instructions } else { brief_instructions }
+      card(edit frame, "JUST AHEAD OF THE BREAK  ·  Reef {app.reef_number}", lines + keys)
+    }
+    :results => {
+      keys: List<Text> = [
+        "",
+        "Next rival: {rival}",
+        "r this reef again    n another reef    q quit",
+      ]
+      mine = app.heat.player.card
+      lines = if app.heat.contest is some(contest) {
+        contest_results(mine, contest)
+      } else {
+        results(mine)
+      }
+
+      card(edit frame, "TIME  ·  Reef {app.reef_number}", lines + keys)
+    }
+    :surfing | :paused => {}
+  }
+}
+
+// `center` is the column that the surfer is in.
+pub fn draw_banner(edit frame: Frame, app: App, center: Int) {
+  match app.stage {
+    :title | :results => {}
     :paused => banner(
       edit frame,
       frame.columns / 2,
@@ -55,17 +100,44 @@ fn callout(app: App) -> Text? {
 }
 
 fn results(scores: Scorecard) -> List<Text> {
-  var lines: List<Text> = ["Completed rides:{if scores.rides.is_empty() { " none" } else { "" }}"]
-  for rides in scores.rides.chunks(rides_per_line) {
-    lines.push(rides.map(ride => "{ride}".pad_start(5)).join(" "))
+  heading: List<Text> = ["Completed rides:{if scores.rides.is_empty() { " none" } else { "" }}"]
+  heading + ride_lines(scores) + ["", "Best two: {best_two(scores)}"]
+}
+
+fn contest_results(mine: Scorecard, contest: Contest) -> List<Text> {
+  rivals = contest.rival.card
+  var lines: List<Text> = [verdict(mine, rivals), ""]
+  for (name, scores) in [("You", mine), (rival_title(contest.tactics.skill), rivals)] {
+    lines.push("{name}: {best_two(scores)}")
+    if scores.rides.is_empty() { lines.push("  no completed rides") }
+    lines += ride_lines(scores)
   }
 
-  lines + [
-    "",
-    "Best two: {scores.best} + {scores.second_best} = {scores.total()}",
-    "",
-    "r this reef again    n another reef    q quit",
-  ]
+  // The results come up at once, so this is the only sight of a ride that ends after the horn.
+  if contest.rival.last_ride is some(ride) { lines.push("Its last ride: {rival_ride_words(ride)}") }
+  lines
+}
+
+fn verdict(mine: Scorecard, rivals: Scorecard) -> Text {
+  if mine.beats(rivals) { return "You win {margin(mine, rivals)}." }
+  if rivals.beats(mine) { "The rival wins {margin(rivals, mine)}." } else { "It's a draw." }
+}
+
+fn margin(winner: Scorecard, loser: Scorecard) -> Text {
+  if winner.total() == loser.total() { return "on best ride, {winner.best} to {loser.best}" }
+  "by {winner.total()} to {loser.total()}"
+}
+
+fn ride_lines(scores: Scorecard) -> List<Text> {
+  scores.rides.chunks(rides_per_line)
+    .map(rides => rides.map(ride => "{ride}".pad_start(5)).join(" "))
+}
+
+fn best_two(scores: Scorecard) -> Text { "{scores.best} + {scores.second_best} = {scores.total()}" }
+
+// Whether a card has room for these lines, below its heading and a blank line.
+fn fits(lines: [Text], frame: Frame) -> Bool {
+  lines.size + 2 <= frame.rows and lines.all(line => line.char_count() <= frame.columns)
 }
 
 // A box in the middle of the frame.

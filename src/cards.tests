@@ -1,5 +1,11 @@
 import ./app { play_until }
-import ./heat { current_ride }
+import ./contest { contest_of, with_cards }
+import ./heat { Heat, current_ride }
+
+pub fn has_all_instructions(screen: Str) -> Bool {
+  instructions.all(line => screen.contains(line))
+    or brief_instructions.all(line => screen.contains(line))
+}
 
 test "the latest turn is called out with its own points, for a little over a second" {
   var app = App.new(2)
@@ -45,14 +51,26 @@ test "a closeout is called out, and then how the ride ended" {
 
 test "the results list the rides in order, however many there are" {
   var scores = Scorecard.new()
-  expect results(scores)[..3] == ["Completed rides: none", "", "Best two: 0 + 0 = 0"]
+  expect results(scores) == ["Completed rides: none", "", "Best two: 0 + 0 = 0"]
 
   for ride in [5, 1200, 0, 5, 60, 70, 80, 90, 300] { scores.add(ride) }
-  expect results(scores)[..5] == [
+  expect results(scores) == [
     "Completed rides:",
     "    5  1200     0     5    60    70    80    90",
     "  300",
     "",
     "Best two: 1200 + 300 = 1500",
+  ]
+}
+
+test "the results against a rival give both cards, and say if it's a draw" {
+  heat = with_cards(Heat.new(2, :pro), [400, 5, 600], [600, 400])
+  expect contest_results(heat.player.card, contest_of(heat)) == [
+    "It's a draw.",
+    "",
+    "You: 600 + 400 = 1000",
+    "  400     5   600",
+    "Pro: 600 + 400 = 1000",
+    "  600   400",
   ]
 }

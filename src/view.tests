@@ -1,7 +1,9 @@
 import random
-import ./app { Stage, play_until }
+import ./app { Stage, play_until, with_heat }
 import ./competitor { Surfer }
-import ./heat { current_ride }
+import ./contest { catch_wave, heat_with_crest_at, with_cards, with_rival_finished }
+import ./heat { Heat, current_ride, with_rides, with_ticks_left }
+import ./ride { Ending }
 
 // A game on a terminal that isn't there.
 type Game { app: App, session: ui.Session, has_color: Bool = true }
@@ -133,6 +135,7 @@ test "every stage can be drawn at any size, with or without color" {
   set_time_limit(120s)
   var game = Game.new()
   game.has_color = each(true, false)
+  if each(false, true) { game.app.next_rival() }
   for stage in 0..5 {
     match stage {
       1 => play_until(
@@ -157,6 +160,7 @@ test "every stage can be drawn at any size, with or without color" {
 test "a heat of mashed keys, which strays all over the reef, is drawn to the end" {
   set_time_limit(120s)
   var game = Game.new((16, 8)), rng = random.new(each(0..4))
+  if each(false, true) { game.app = App.new(2, :pro) }
   _ = game.type_in(" ")
   while game.app.stage is not :results {
     key = rng.choice(["w", "a", "s", "s", "d", " "]) else panic("there are keys")
@@ -206,4 +210,81 @@ test "at every stage, every capital does just what its small letter does" {
   for letter in "abcdefghijklmnopqrstuvwxyz".chars {
     expect outcome(app, letter.upper_ascii()) == outcome(app, letter)
   }
+}
+
+test "the title names the rival, v steps through them, n keeps it, and the heat starts level" {
+  var game = Game { ..Game.new(), app: App.new(7, :club) }
+  expect game.screen().contains("Rival: club") and game.screen().contains("priority")
+  for name in ["pro", "none", "novice", "club", "pro"] {
+    expect game.type_in("v").contains("Rival: {name} ")
+  }
+
+  expect game.type_in("n").contains("Reef 8") and game.screen().contains("Rival: pro")
+  expect game.type_in(" ").lines()[1] == " Priority rival   Level   Pro 0"
+}
+
+test "the results wait for the rival's last ride, which can decide the heat" {
+  (ending, score, verdict, last_ride) = each(
+    (Ending.kicked_out, 451, "The rival wins by 1051 to 1050.", "kicked out, 451"),
+    (Ending.rode_in, 450, "You win on best ride, 700 to 600.", "rode it in, 450"),
+    (Ending.wiped_out, 451, "You win by 1050 to 1000.", "wiped out, 451 lost"),
+  )
+  var heat = with_cards(heat_with_crest_at(66.0, holder: :rival), [700, 350], [600, 400])
+  catch_wave(edit heat, :rival)
+  var game = Game {
+    ..Game.new(),
+    app: with_heat(App.new(1, :club), with_ticks_left(heat, 0), :surfing),
+  }
+
+  game.wait(20)
+  expect game.screen().contains("Rival needs 451") and game.screen().contains("Time's up")
+
+  game.app = with_heat(game.app, with_rival_finished(game.app.heat, ending, score), :surfing)
+  game.wait(1)
+  expect game.screen().contains(verdict) and game.screen().contains("Its last ride: {last_ride}")
+
+  // Choosing the next rival leaves this one on show.
+  screen = game.type_in("v")
+  expect screen.contains(verdict)
+    and screen.contains("Club: 600 + ")
+    and screen.contains("Next rival: pro")
+}
+
+test "at 50 by 14 and above, the title keeps its keys and cuts off no words" {
+  var game = Game {
+    ..Game.new((each(50, 67, 68, 80), each(14, 19, 20, 24))),
+    app: App.new(4294967295, :novice),
+  }
+
+  screen = game.screen()
+  expect screen.contains("JUST AHEAD OF THE BREAK  ·  Reef 4294967295")
+  expect cards.has_all_instructions(screen)
+  expect screen.contains("Rival: novice (v to change)")
+  expect screen.contains("Space start    n another reef    q quit")
+}
+
+// A heat has fewer than 22 waves.
+test "at 50 by 14, the results keep their keys and every ride, however the waves were shared" {
+  (my_count, rivals_count) = each((21, none), (0, some(21)), (21, some(1)), (9, some(12)))
+  (mine, rivals) = (
+    List.filled_by(my_count, i => Size(1000 + i)),
+    List.filled_by(rivals_count else 0, i => Size(2000 + i)),
+  )
+  heat = if rivals_count is none {
+    with_rides(Heat.new(2), mine)
+  } else {
+    with_rival_finished(with_cards(Heat.new(2, :novice), mine, rivals), :wiped_out, 1234)
+  }
+
+  var game = Game {
+    ..Game.new((50, 14)),
+    app: with_heat(App.new(4294967295, :novice), heat, :results),
+  }
+
+  screen = game.screen()
+  expect screen.contains("TIME  ·  Reef 4294967295")
+  expect (mine + rivals).all(ride => screen.contains(" {ride}"))
+  expect screen.contains("Its last ride: wiped out, 1234 lost") == (rivals_count is not none)
+  expect screen.contains("Next rival: novice (v to change)")
+  expect screen.contains("r this reef again    n another reef    q quit")
 }
