@@ -31,6 +31,12 @@ pub type App {
         and @heat.player.card.total() >= (old @heat.player.card).total()
     }
   }
+  // Nor does anything lower the rival's total, or take the rival away.
+  claim every method {
+    if old @stage is :surfing | :paused and old @heat.contest is some(before) {
+      @heat.contest is some(after) and after.rival.card.total() >= before.rival.card.total()
+    }
+  }
   // A heat is left only for its results, and only once time is up and the last ride has ended.
   claim every method {
     if old @stage is :surfing | :paused and @stage is not :surfing | :paused {

@@ -40,6 +40,14 @@ pub fn advice(heat: Heat) -> Advice {
     result is not :cut_back | :turn_out
   }
 
+  // A wave is said to be the rival's just when the rival has caught it or called it.
+  claim (result is :rivals_wave)
+    == (heat.contest is some(contest)
+      and heat.ticks_left > 0
+      and heat.player.next_wave(heat.sea) is some(number)
+      and (contest.rival.waves.has(number)
+        or (contest.holder is :rival and contest.called == some(number))))
+
   if heat.contest is some(contest) and heat.player.surfer is :paddling(_) {
     if heat.ticks_left == 0 { return :time_up }
     if contest.shuts_out(:player, heat.player, heat.sea) { return :rivals_wave }

@@ -34,6 +34,21 @@ pub type Competitor {
   pub readonly waves: List<Int> = [],
   pub readonly last_ride: FinishedRide? = none,
 }
+  claim if @surfer is :riding(number, _) { @waves.has(number) }
+  // A wave goes on the list as it's caught, and is never taken off.
+  claim every method {
+    @waves
+      == if caught(old self, self) is some(number) { old @waves + [number] } else { old @waves }
+  }
+
+// The wave that was caught between `before` and `after`, if one was.
+pub spec fn caught(before: Competitor, after: Competitor) -> Int? {
+  if before.surfer is not :riding(_, _) and after.surfer is :riding(number, _) {
+    number
+  } else {
+    none
+  }
+}
 
 // The rides on the card after the surfer goes from `before` to `after`. A ride is added when it
 // ends in anything but a wipeout, with the score that it ended on, and nothing else is.
@@ -63,12 +78,22 @@ fn ridden(take ride: Ride, on: Wave) -> (Ride, Ending?) {
 }
 
 fn paddled(take paddler: Paddler, sea: Sea) -> (Paddler, Int?) {
-  caught = paddle(edit paddler, sea)
-  (paddler, caught)
+  number = paddle(edit paddler, sea)
+  (paddler, number)
+}
+
+pub fn acted(take competitor: Competitor, action: Action, sea: Sea) -> Competitor {
+  competitor.act(action, sea)
+  competitor
+}
+
+pub fn advanced(take competitor: Competitor, sea: Sea, may_catch: Bool) -> Competitor {
+  competitor.advance(sea, may_catch)
+  competitor
 }
 
 pub fn Competitor.new(side: Side, sea: Sea) -> Competitor {
-  claim result.card.rides.is_empty()
+  claim result.card.rides.is_empty() and result.waves.is_empty()
 
   Competitor { side, surfer: :paddling(in_lineup(side, sea)), card: Scorecard.new() }
 }
@@ -144,6 +169,8 @@ pub fn Competitor.kick_out(edit self, sea: Sea) {
 pub type Action = press(Arrow) | kick_out
 
 pub fn Competitor.act(edit self, action: Action, sea: Sea) {
+  claim is_card_right(old self, self)
+
   match action {
     :press(arrow) => @press(arrow, sea)
     :kick_out => @kick_out(sea)
@@ -167,10 +194,10 @@ pub fn Competitor.advance(edit self, sea: Sea, may_catch: Bool) {
 
   // A paddler stands up just when they catch a wave and may, on that wave and where they were.
   claim if old @surfer is :paddling(before) {
-    (after, caught) = paddled(before, sea)
+    (after, found) = paddled(before, sea)
     match @surfer {
-      :paddling(paddler) => (caught is none or not may_catch) and identical(paddler, after)
-      :riding(number, ride) => may_catch and caught == some(number) and identical(ride.x, after.x)
+      :paddling(paddler) => (found is none or not may_catch) and identical(paddler, after)
+      :riding(number, ride) => may_catch and found == some(number) and identical(ride.x, after.x)
       :towed(_) => false
     }
   }

@@ -1,5 +1,5 @@
 // The rival, and the rules of priority, which settle who may catch each wave.
-import ./competitor { Action, Competitor, Side }
+import ./competitor { Action, Competitor, Side, acted, advanced, caught }
 import ./sea { Sea }
 import ./tactics { Skill, Tactics }
 
@@ -13,6 +13,27 @@ pub type Contest {
   pub readonly holder: Side = :rival,
   // The number of the wave on which the holder's call stands.
   pub readonly called: Int? = none,
+}
+
+// These are for claims, which can't make a call that edits.
+pub fn after_tick(
+  take contest: Contest,
+  take player: Competitor,
+  sea: Sea,
+  is_in_time: Bool,
+) -> (Contest, Competitor) {
+  contest.advance(edit player, sea, is_in_time)
+  (contest, player)
+}
+
+pub fn after_key(take contest: Contest, player: Competitor, sea: Sea) -> Contest {
+  contest.let_rival_act(player, sea)
+  contest
+}
+
+pub fn noted(take contest: Contest, player: Competitor, sea: Sea) -> Contest {
+  contest.note_call(player, sea)
+  contest
 }
 
 pub fn Contest.new(skill: Skill, seed: Int, sea: Sea) -> Contest {
@@ -32,8 +53,77 @@ pub fn Contest.shuts_out(self, side: Side, player: Competitor, sea: Sea) -> Bool
   }
 }
 
+// Each surfer moves as they would alone, except that they can't catch a wave after the horn, or one
+// that's been caught by the other or called by the holder. A catch by the holder counts at once.
+spec fn is_fair_tick(
+  holder_was: Competitor,
+  holder: Competitor,
+  other_was: Competitor,
+  other: Competitor,
+  called: Int?,
+  sea: Sea,
+  is_in_time: Bool,
+) -> Bool {
+  is_holder_barred = holder_was.next_wave(sea) is some(number) and other_was.waves.has(number)
+  is_other_barred = other_was.next_wave(sea) is some(number)
+    and (holder.waves.has(number) or called == some(number))
+  identical(holder, advanced(holder_was, sea, is_in_time and not is_holder_barred))
+    and identical(other, advanced(other_was, sea, is_in_time and not is_other_barred))
+}
+
+// The holder has caught a wave, or let one that they called pass, or is still out as the other's
+// tow ends.
+spec fn is_handed_over(
+  holder_was: Competitor,
+  holder: Competitor,
+  other_was: Competitor,
+  other: Competitor,
+  called: Int?,
+  sea: Sea,
+) -> Bool {
+  caught(holder_was, holder) is not none
+    or (called is some(number)
+      and holder.surfer is :paddling(paddler)
+      and sea.wave(number).crest_at(paddler.x).y > paddler.y)
+    or (other_was.surfer is :towed(_)
+      and other.surfer is :paddling(_)
+      and holder.surfer is :riding(_, _) | :towed(_))
+}
+
+// The holder is paddling towards the beach, with their next wave unbroken, uncaught and within 12
+// m.
+spec fn Contest.call_being_made(self, player: Competitor, sea: Sea) -> Int? {
+  holder = if @holder is :player { player } else { @rival }
+  :paddling(paddler) = holder.surfer else return none
+  number = try sea.next_wave_at(paddler.x, paddler.y)
+  crest = sea.wave(number).crest_at(paddler.x)
+  is_call = paddler.facing is :down
+    and paddler.stroke_left > 0.0
+    and not crest.is_broken()
+    and not (player.waves.has(number) or @rival.waves.has(number))
+    and paddler.y - crest.y <= 12.0
+  if is_call { number } else { none }
+}
+
 // Moves both surfers on by a tick, on a sea that has just done so.
 pub fn Contest.advance(edit self, edit player: Competitor, sea: Sea, is_in_time: Bool) {
+  claim if old @holder is :player {
+    is_fair_tick(old player, player, old @rival, @rival, old @called, sea, is_in_time)
+      and (@holder is :rival)
+        == is_handed_over(old player, player, old @rival, @rival, old @called, sea)
+  } else {
+    is_fair_tick(old @rival, @rival, old player, player, old @called, sea, is_in_time)
+      and (@holder is :player)
+        == is_handed_over(old @rival, @rival, old player, player, old @called, sea)
+  }
+
+  // A call stands until priority changes hands.
+  claim if @holder == old @holder and old @called is not none {
+    @called == old @called
+  } else {
+    @called == @call_being_made(player, sea)
+  }
+
   changes_hands = match @holder {
     :player => advance_both(edit player, edit @rival, @called, sea, is_in_time)
     :rival => advance_both(edit @rival, edit player, @called, sea, is_in_time)
@@ -69,6 +159,9 @@ fn advance_both(
 
 // This follows every tick and every key, so a call stands from the moment that it can be seen.
 pub fn Contest.note_call(edit self, player: Competitor, sea: Sea) {
+  claim identical(self, Contest { ..old self, called: @called })
+  claim @called == (old @called else @call_being_made(player, sea))
+
   if @called is not none { return }
   @called = match @holder {
     :player => wave_being_called(player, @rival, sea)
@@ -88,6 +181,12 @@ fn wave_being_called(holder: Competitor, other: Competitor, sea: Sea) -> Int? {
 
 // Between ticks, the rival may press a key. It doesn't paddle for a wave that it can't have.
 pub fn Contest.let_rival_act(edit self, player: Competitor, sea: Sea) {
+  claim identical(@rival, old @rival)
+    or (@tactics.choose(old @rival.surfer, sea) is some(action)
+      and identical(@rival, acted(old @rival, action, sea)))
+  claim @holder == old @holder
+  claim identical(self, old self) or @called == (old @called else @call_being_made(player, sea))
+
   if @shuts_out(:rival, player, sea) { return }
   if @tactics.choose(@rival.surfer, sea) is some(action) { @apply(action, player, sea) }
 }

@@ -1,6 +1,6 @@
 // One session: the sea, the clock and who is surfing.
-import ./competitor { Competitor }
-import ./contest { Contest }
+import ./competitor { Competitor, acted, advanced, caught }
+import ./contest { Contest, after_key, after_tick, noted }
 import ./paddler { Arrow }
 import ./sea { Sea }
 import ./tactics { Skill }
@@ -18,23 +18,12 @@ pub type Heat {
   pub readonly contest: Contest?,
   pub readonly ticks_left: Size,
 }
+  // No wave is ridden by both.
+  claim if @contest is some(contest) {
+    every number in @player.waves { not contest.rival.waves.has(number) }
+  }
 
-// These are for claims, which can't make a call that edits.
-fn pressed(take competitor: Competitor, arrow: Arrow, sea: Sea) -> Competitor {
-  competitor.press(arrow, sea)
-  competitor
-}
-
-fn kicked_out(take competitor: Competitor, sea: Sea) -> Competitor {
-  competitor.kick_out(sea)
-  competitor
-}
-
-fn advanced(take competitor: Competitor, sea: Sea, may_catch: Bool) -> Competitor {
-  competitor.advance(sea, may_catch)
-  competitor
-}
-
+// This is for claims, which can't make a call that edits.
 fn a_tick_later(take sea: Sea) -> Sea {
   sea.advance()
   sea
@@ -42,6 +31,9 @@ fn a_tick_later(take sea: Sea) -> Sea {
 
 pub fn Heat.new(seed: Int, rival: Skill? = none) -> Heat {
   claim result.player.card.rides.is_empty()
+  claim if result.contest is some(contest) {
+    contest.rival.card.rides.is_empty() and contest.holder is :rival and contest.called is none
+  }
 
   var sea = Sea.new(seed)
   for _ in 0..head_start_ticks { sea.advance() }
@@ -59,7 +51,12 @@ pub fn Heat.position(self) -> (F64, F64) { @player.position(@sea) }
 
 pub fn Heat.press(edit self, arrow: Arrow) {
   claim identical(@sea, old @sea) and @ticks_left == old @ticks_left
-  claim identical(@player, pressed(old @player, arrow, @sea))
+  claim identical(@player, acted(old @player, :press(arrow), @sea))
+  claim if old @contest is some(before) {
+    @contest is some(after) and identical(after, noted(before, @player, @sea))
+  } else {
+    @contest is none
+  }
 
   @player.press(arrow, @sea)
   if edit @contest is some(contest) { contest.note_call(@player, @sea) }
@@ -67,7 +64,8 @@ pub fn Heat.press(edit self, arrow: Arrow) {
 
 pub fn Heat.kick_out(edit self) {
   claim identical(@sea, old @sea) and @ticks_left == old @ticks_left
-  claim identical(@player, kicked_out(old @player, @sea))
+  claim identical(@player, acted(old @player, :kick_out, @sea))
+  claim identical(@contest, old @contest)
 
   @player.kick_out(@sea)
 }
@@ -83,6 +81,36 @@ pub fn Heat.advance(edit self) {
   claim (old self).is_over()
     or identical(@player, advanced(old @player, @sea, may_catch: true))
     or (@contest is not none and identical(@player, advanced(old @player, @sea, may_catch: false)))
+
+  // Nobody catches a wave after the horn, or while the other's call on it stands.
+  claim if caught(old @player, @player) is some(number) {
+    old @ticks_left > 0
+      and not (old @contest is some(before)
+        and before.holder is :rival
+        and before.called == some(number))
+  }
+
+  claim if old @contest is some(before)
+      and @contest is some(after)
+      and after.rival.waves != before.rival.waves {
+    old @ticks_left > 0
+      and after.rival.waves.last() is some(number)
+      and not (before.holder is :player and before.called == some(number))
+  }
+
+  claim if old @contest is some(before) {
+    @contest is some(after) and after.rival.card.total() >= before.rival.card.total()
+  }
+
+  // The surfers and priority go by the contest's rules, and then the rival has its one key.
+  claim if old @contest is some(before) and not (old self).is_over() {
+    (moved, player) = after_tick(before, old @player, @sea, old @ticks_left > 0)
+    identical(@player, player)
+      and @contest is some(after)
+      and identical(after, after_key(moved, player, @sea))
+  } else {
+    identical(@contest, old @contest)
+  }
 
   if @is_over() { return }
   @move_on()
