@@ -4,12 +4,13 @@ A surfing game for the terminal. Sets of waves roll over a generated reef, slowi
 until they break. Pick one, paddle into it and surf along its breaking edge. Your best two rides in
 four minutes make your total.
 
-    stet build      # writes tmp/main
-    tmp/main        # a random reef
-    tmp/main 6      # reef 6, with the same waves and tide every time
+    stet build                # writes tmp/main
+    tmp/main                  # a random reef
+    tmp/main 6                # reef 6, with the same waves and tide every time
+    tmp/main 6 --rival club   # the same, against a computer surfer: novice, club or pro
 
 It's best at 80 by 24 or larger, with 24-bit color. It also works with 256 colors, or none. Keys
-can lag in a very large terminal, such as 480 by 135.
+can lag in a very large terminal, such as 480 by 135. The title and the results fit in 50 by 14.
 
 ## How to play
 You look out to sea from the beach side, and the chart on the right shows the reef from above. Pale
@@ -38,17 +39,38 @@ water is shallow, and yellow marks where the last wave broke. The bottom line gi
   don't spoil it. Every reversal costs 8% of your pace, whether or not it comes to count.
 - **Get out in time.** A second in white water is a wipeout, which loses the ride's points.
 
+## A heat against a rival
+On the title and the results, `v` steps through no rival, the novice, the club surfer and the pro.
+The rival surfs by your rules, starting on the left of the peak, and you never collide. It's violet,
+or drawn with `R` if there's no color, and on the charts it's a cross where you're a plus. Its form
+varies from reef to reef, the club surfer's most of all, and doesn't depend on the score.
+
+**The higher total wins,** then the higher best ride, and otherwise it's a draw. After the horn
+nobody catches a wave, and the results wait for any ride that's under way. The screen's second line
+shows who has priority, the score that whoever is losing needs from one more ride, the rival's total
+and how its last ride ended.
+
+**Priority** settles who gets a wave. One of you always holds it, and the rival has it first.
+- A wave that one of you has caught can never be caught by the other.
+- The holder calls their next wave by paddling towards the beach with its crest unbroken, uncaught
+  and within 12 m behind. The other then can't catch it until its crest has passed the caller.
+- The holder hands over priority by catching a wave, or by letting one that they called pass. So to
+  keep it, stop paddling in before a wave that you don't want is within 12 m.
+- Whoever's tow ends while the other is still riding or being towed takes priority.
+- If both would catch a wave on the same tick, the holder gets it.
+
 ## What's proved
 - **Breaking.** At each tick, a part of any wave in the sea breaks exactly when its height reaches
   0.78 of the depth, which is the seabed's there plus the sea's tide, and it stays broken. Nothing
-  that the surfer does changes the sea. Working out the seabed and the tide, and showing them, is
+  that either surfer does changes the sea. Working out the seabed and the tide, and showing them, is
   only tested.
 - **Shoaling.** A wave's speed comes from the water beneath it alone, and until it breaks, its
   height from that and its swell. A centimeter less water makes it slower, taller and steeper, for
   depths from 0.3 to 10 m and swells from 0.5 to 3 m.
 - **Catching.** The next wave is caught exactly when it's steep, unbroken and close behind a board
-  that's up to speed. A ride starts with no points and sets off away from the peak. How the board
-  gets up to speed, which wave is next, and how steep it is just there, are only tested.
+  that's up to speed, unless priority or the horn forbids it. A ride starts with no points and sets
+  off away from the peak. How the board gets up to speed, which wave is next, and how steep it is
+  just there, are only tested.
 - **Foam.** The next wave pushes a paddler exactly when it's white water of 0.3 m or more, within
   5 m. Otherwise they move just as they would with no wave there. How high the foam is just there,
   and which wave is next, are only tested.
@@ -69,7 +91,8 @@ water is shallow, and yellow marks where the last wave broke. The bottom line gi
   the run, out of white water, and the board is now out of white water on a wave with an edge.
   Either way it can't score after that. Reversing again cancels it, and ↑ and ↓ don't.
 - **Advice.** On an unbroken face, it never asks for a reversal while the board has yet to come a
-  meter back from the last one. The rest of the advice is only tested.
+  meter back from the last one. Before the horn, it says that your next wave is the rival's exactly
+  when the rival has caught or called it. The rest of the advice is only tested.
 - **Endings.** A tick is judged at the place where the surfer began it. If that's an unbroken face
   they don't wipe out, and if it's white water the ride isn't completed. Out of white water, kicking
   out works. Otherwise a ride is completed exactly when the surfer is clear of the break, and is
@@ -78,16 +101,31 @@ water is shallow, and yellow marks where the last wave broke. The bottom line gi
 - **The total.** A ride that ends in anything but a wipeout goes on the card once, with its score,
   and nothing else does. The total is the sum of the two highest on the card. During a heat nothing
   lowers it or starts another reef, and nothing changes the heat during a pause. Unless you quit, a
-  heat ends only when time is up and the last ride is over. Showing the total, and printing it on
+  heat ends only when time is up and neither surfer is riding. Showing the total, and printing it on
   the way out, are only tested.
+- **Priority.** No wave is ridden by both of you, and nobody catches one after the horn or while the
+  other's call on it stands. Calls are made, priority changes hands and waves are refused just as
+  the rules above say, and at no other time. Which wave is next, and showing priority, are only
+  tested.
+- **Fair play.** The rival changes only by the same tick that moves you, and then at most one key,
+  so all that's proved of your rides and your total holds for its own. Your keys don't move it. All
+  that it can do to you is keep you off a wave. Where it starts is only tested.
+- **Winning.** One card beats another exactly when it has the higher total, or the same total and
+  the higher best ride. The score that's needed is the smallest that would win with one more ride.
+  Showing those is only tested.
 
 ## What's only tested
 - The same wave on the same tide breaks on the same line, whatever other waves there are, and the
   yellow line marks it. Waves come in sets, and stay until they're up the beach.
 - Reefs can be surfed: a simulated player who follows the advice completes two scoring rides on
-  both arms of reefs 0 to 99, and on a sample of others. An unfair reef could still exist.
+  both arms of reefs 0 to 99, and on a sample of others. They do against each rival too, on reefs 0
+  to 99 and on both arms of a sample. An unfair reef could still exist.
+- Over reefs 0 to 99 that player beats the novice at least 80 times, the club surfer 30 to 70 times
+  and the pro at most 20. The player turns at 30% and 70% of the face, and reacts either at once or
+  three times a second. One who turns tighter than that wins more.
+- The same reef, rival and keys at the same ticks give the same heat.
 - The readings, the callouts and the results say what's happening in the game, and both charts show
-  the surfer.
+  the surfers.
 - Following the advice catches a wave from anywhere, and a "good spot" is one where the next wave
   arrives unbroken and soon stands up. That particular wave can still be missed, since a small one
   breaks behind a surfer who paddles too early.

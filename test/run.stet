@@ -1,4 +1,5 @@
-// Plays the built program, PROGRAM, on a terminal of its own: it catches a wave and kicks out.
+// Plays the built program, PROGRAM, on a terminal of its own: it catches a wave and kicks out,
+// first alone and then against a rival.
 import exec
 import net
 import settings
@@ -23,7 +24,7 @@ fn wait_for(terminal: net.Conn, edit screen: tui.Pane, text: Str) {
   }
 }
 
-fn main() {
+fn play(with_rival: Bool, last_line: Str) {
   program = settings.program("PROGRAM") else panic("PROGRAM isn't set")
   options = exec.Start {
     input: :terminal,
@@ -37,14 +38,24 @@ fn main() {
   terminal = Exec.stream(child, :input) else panic("it has no terminal")
   var screen = tui.Pane.new(80, 24, 0)
   wait_for(terminal, edit screen, "JUST AHEAD OF THE BREAK")
+  if with_rival {
+    terminal.add("vvv".bytes)
+    wait_for(terminal, edit screen, "Rival: pro")
+  }
+
   terminal.add(" ".bytes)
   wait_for(terminal, edit screen, "Balance")
   terminal.add(" ".bytes)
   wait_for(terminal, edit screen, "Kicked out: 0 points on the card")
   terminal.add("q".bytes)
-  wait_for(terminal, edit screen, "Reef 6: 0 points")
+  wait_for(terminal, edit screen, last_line)
 
   // Read to the end, since it can't end while the terminal's buffer is full.
   while tasks.limit_waits(10s, () => terminal.next()) is not none {}
   if not exec.wait_for_end(child) is :exited(0) { panic("it didn't end cleanly") }
+}
+
+fn main() {
+  play(with_rival: false, "Reef 6: 0 points")
+  play(with_rival: true, "Reef 6: 0 points, pro ")
 }
