@@ -52,3 +52,5 @@
   the same tick, the holder keeps it.
 - Whenever my next wave is one that the rival has caught or called, the advice says so and nothing
   else. After the horn, it gives no advice about catching waves.
+- Against a rival, after a wipeout and until two rides have scored, the advice is to kick out as soon
+  as the lip falls on a ride that has points. Otherwise the waves that are left could all be lost.

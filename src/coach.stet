@@ -53,7 +53,20 @@ pub fn advice(heat: Heat) -> Advice {
     if contest.shuts_out(:player, heat.player, heat.sea) { return :rivals_wave }
   }
 
-  advice_for(heat.player.surfer, heat.sea)
+  if should_play_safe(heat) { :kick_out } else { advice_for(heat.player.surfer, heat.sea) }
+}
+
+// A rival may leave the player only waves that outrun them. So after a wipeout, and until two rides
+// have scored, it's better to get out from under a falling lip than to race it.
+fn should_play_safe(heat: Heat) -> Bool {
+  :riding(number, ride) = heat.player.surfer else return false
+  card = heat.player.card
+  has_wiped_out = heat.player.waves.size - 1 > card.rides.size
+  if heat.contest is none or not has_wiped_out or card.second_best > 0 { return false }
+
+  ride.score() > 0
+    and heat.sea.wave(number).crest_at(ride.x).is_broken()
+    and ride.can_kick_out(heat.sea.wave(number))
 }
 
 // The advice for a surfer who has the sea to themselves.

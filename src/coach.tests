@@ -1,6 +1,10 @@
+import ./competitor { with_scores }
 import ./contest { act, catch_wave, heat_with_crest_at, put }
 import ./tactics { Skill }
-import ./heat { current_ride, heat_with_ride, meters_back, paddling_at, pump_for, with_ticks_left }
+import ./heat {
+  current_ride, heat_with_ride, meters_back, paddling_at, pump_for, with_contest, with_player,
+  with_ticks_left,
+}
 
 // Does what the advice says, and nothing cleverer.
 pub fn follow_advice(edit heat: Heat) {
@@ -288,4 +292,30 @@ test "the advice is to paddle for a wave that I've called, but not after the hor
   put(edit heat, :player, along: 5.0, ahead: 10.0)
   heat.press(:down)
   expect advice(heat) == :paddle and advice(with_ticks_left(heat, 0)) == :time_up
+}
+
+// The waves that the novice left all outran the player at one section, and four rides of five fell.
+test "a reef that beat the advice only against a rival can be surfed" {
+  var heat = Heat.new(1625, :novice)
+  play(edit heat, rides: 2, goes_left: true)
+  expect heat.player.card.second_best >= 100
+}
+
+test "the advice is to play safe only against a rival, after a wipeout, until two rides score" {
+  var heat = Heat.new(1625, :novice)
+  while not should_play_safe(heat) {
+    expect not heat.is_over()
+    if heat.ticks_left % 8 == 0 {
+      follow_advice(edit heat)
+      if heat.player.surfer is :paddling(paddler) and paddler.x > heat.sea.seabed.peak.0 {
+        heat.press(:left)
+      }
+    }
+
+    heat.advance()
+  }
+
+  expect advice(heat) == :kick_out and heat.player.last_ride?.ending == some(:wiped_out)
+  expect advice(with_contest(heat, none)) != :kick_out
+  expect advice(with_player(heat, with_scores(heat.player, [5, 5]))) != :kick_out
 }

@@ -73,7 +73,7 @@ pub fn advance_without_tactics(edit heat: Heat) { heat.move_on() }
 
 pub fn with_player(take heat: Heat, take player: Competitor) -> Heat { Heat { ..heat, player } }
 
-pub fn with_contest(take heat: Heat, take contest: Contest) -> Heat { Heat { ..heat, contest } }
+pub fn with_contest(take heat: Heat, take contest: Contest?) -> Heat { Heat { ..heat, contest } }
 
 fn ticks_until_paddling(edit heat: Heat) -> Int {
   var ticks = 0
