@@ -1,5 +1,10 @@
 # Notes
 
+## Open question
+Should a rebound that's made while climbing give its pace at once? That climb would then gain pace,
+against rule 4, and the ticket's cases are all made while dropping. So rule 4 is kept: it's still a
+rebound, and is called out as one, but its 1 m/s waits until the board stops rising.
+
 ## Rules that must always hold
 1. A wave breaks where it's too tall for the water beneath it, counting the tide, and nowhere else.
 2. Waves slow and steepen as the water gets shallower.
@@ -15,6 +20,8 @@
 10. The rival plays fair: its total is the sum of its two highest completed rides, really ridden, and
     it never changes the sea or my ride.
 11. The same reef, rival and keys at the same ticks give the same heat.
+12. Each rebound gives its 1 m/s once, and only to the ride that made it.
+13. A reversal that doesn't score as a cutback gives no pace.
 
 ## Other rules
 - A completed ride is one that the surfer ends on their feet, by kicking out or by riding until the
@@ -28,6 +35,9 @@
 - A turn scores nothing on a wave with no breaking edge. For a cutback that's judged as the meter is
   made, and there's no second chance.
 - A cutback whose meter is made on the tick that ends the ride counts.
+- A cutback that scores 5 m or less from the edge is a rebound. Its pace comes at the end of that
+  tick, in time to save a board that would have stalled. On a climb it comes on the first tick that
+  drops or is level, as along the lip, and it's lost if the ride ends first.
 - After any reversal, even one that can't score, the advice asks for no other until the meter is
   made, unless the wave has already broken where you are. It still warns of a closeout meanwhile.
 - Drag slows a board that's level or climbing, but never outweighs a drop, even in white water. There
