@@ -1,7 +1,7 @@
 import random
 import ./competitor { with_scores, with_surfer }
 import ./paddler { Paddler }
-import ./ride { Ride, ride_half_way_back, ride_stalling }
+import ./ride { Ride, extra_pace, ride_half_way_back, ride_stalling }
 import ./wave
 
 // Paddles for every wave that comes near, and back to the lineup after each, until one is caught.
@@ -201,7 +201,7 @@ fn trades_height_for_pace(edit heat: Heat) -> Bool {
   if after.lift < before.lift { after.pace > before.pace } else { after.pace < before.pace }
 }
 
-test "on every tick of an erratic ride, dropping gains pace and nothing else does" (seed: Int) {
+test "on every tick of an erratic ride, dropping gains pace and climbing costs it" (seed: Int) {
   var heat = heat_with_ride(), rng = random.new(seed)
   while current_ride(heat) is some(ride) {
     if ride.lift < 0.2 { heat.press(:up) }
@@ -282,6 +282,49 @@ test "in an erratic ride, a cutback counts once, just when the board is first a 
     expect_only_real_cutbacks(heat, takeoff_x, edit rng)
     pump_for(edit heat, 50)
   }
+}
+
+// Zigzags by the edge, and sometimes runs along the lip or the trough. It works out from the turns
+// what pace is due on each tick, and returns how many rebounds there were.
+fn zigzag(take heat: Heat, edit rng: random.Rng) -> Int {
+  :riding(number, _) = copy heat.player.surfer else return 0
+  var rebounds = 0, paid = 0, turned_at = heat.position().0
+  while current_ride(heat) is some(ride) {
+    if rng.chance(0.25) and ride.lift < 0.25 { heat.press(:up) }
+    if rng.chance(0.25) and ride.lift > 0.75 { heat.press(:down) }
+    gap = heat.sea.wave(number).gap_to_edge(wave.strip_at(ride.x)) else 99
+    if gap <= 7 and (ride.x - turned_at).abs() >= 3.5 and rng.chance(0.2) {
+      heat.press(if ride.is_going_right { :left } else { :right })
+      turned_at = ride.x
+    }
+
+    before = current_ride(heat) else panic("a key can't end a ride")
+    heat.advance()
+    after = current_ride(heat) else break
+    rebounds = cutback_gaps(after).count(meters => meters <= 5)
+    extra = extra_pace(before, after, heat.sea.wave(number))
+    if after.lift > before.lift {
+      expect extra == 0.0 and after.pace < max(before.pace, 0.1)
+    } else {
+      expect extra == F64(rebounds - paid) and after.pace < 15.0
+      paid = rebounds
+    }
+  }
+
+  rebounds
+}
+
+test "in a zigzag by the edge, each rebound gives 1 m/s once, and every climb costs pace" {
+  set_time_limit(120s)
+  var heat = heat_with_ride(each(1, 2, 6), along: each(0.0, -10.0))
+  var rng = random.new(0)
+  var rebounds = 0
+  for _ in 0..10 {
+    for _ in 0..5 { rebounds += zigzag(heat, edit rng) }
+    pump_for(edit heat, 25)
+  }
+
+  expect rebounds >= 10
 }
 
 test "kicking out before the meter is made leaves the ride without its cutback" {

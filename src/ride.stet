@@ -29,6 +29,10 @@ const cutback_length = 1.0
 // The share of its pace that the board keeps through a reversal.
 const pace_after_reversal = 0.92
 
+// A cutback that scores this many meters from the edge, or less, is a rebound, and gives this pace.
+const rebound_reach = 5
+const rebound_pace = 1.0
+
 // Drag takes at most this share of what a drop pays, so that dropping always gains pace.
 const most_drag_on_drop = 0.99
 
@@ -46,6 +50,8 @@ pub table Ending | is_completed: Bool {
 pub data ScoredTurn { turn: Turn, gap: Size }
 
 pub fn ScoredTurn.points(self) -> Size { @turn.points(@gap) }
+
+pub fn ScoredTurn.is_rebound(self) -> Bool { @turn is :cutback and @gap <= rebound_reach }
 
 // The board has been pointed the other way along the wave, and has yet to come a meter back.
 data Reversal {
@@ -72,6 +78,8 @@ pub type Ride {
   lift_at_last_turn: F64 = takeoff_lift,
   x_at_last_reversal: F64,
   reversal: Reversal? = none,
+  // A climb always costs pace, so a rebound that's made on one is owed its pace until that ends.
+  rebounds_owed: Size = 0,
 }
 
 pub fn Ride.new(x: F64, is_going_right: Bool) -> Ride {
@@ -200,7 +208,9 @@ pub fn Ride.steer(edit self, arrow: Arrow, on: Wave) {
 // Scores a turn by the gap to the edge from here, if the wave has an edge.
 fn Ride.record(edit self, turn: Turn, on: Wave) {
   gap = on.gap_to_edge(wave.strip_at(@x)) else return
-  @turns.push(ScoredTurn { turn, gap })
+  scored = ScoredTurn { turn, gap }
+  if scored.is_rebound() { @rebounds_owed += 1 }
+  @turns.push(scored)
   @seconds_since_turn = 0.0
 }
 
@@ -237,6 +247,11 @@ fn Ride.come_round(edit self, on: Wave) {
     @reversal = none
     if reversal.can_score and not on.crest_at(@x).is_white_water() { @record(:cutback, on) }
   }
+}
+
+fn Ride.pay_rebounds(edit self) {
+  @pace += F64(@rebounds_owed) * rebound_pace
+  @rebounds_owed = 0
 }
 
 // How far the board has come from `x`, in the way that it's pointing.
@@ -314,10 +329,12 @@ pub fn Ride.advance(edit self, on: Wave) -> Ending? {
   @swing = approach(@swing, @direction(), 4.5)
   @pitch = approach(@pitch, if @is_climbing { 1.0 } else { -1.0 }, 12.0)
   lift = (@lift + @pitch * (0.42 + 0.05 * @pace) * tick_seconds).clamp(0.0, 1.0)
+  is_rising = lift > @lift
   @pace = pace_after(@pace, @lift, lift, crest)
   @lift = lift
   @x += @swing * @pace * tick_seconds
   @come_round(on)
+  if not is_rising { @pay_rebounds() }
 
   // There's room to tuck in under a falling lip, but not up beside it.
   is_hit = crest.is_white_water() or (crest.is_broken() and @lift > at_the_lip)
@@ -328,8 +345,9 @@ pub fn Ride.advance(edit self, on: Wave) -> Ending? {
   if @pace < stalling_pace or not 0.0 < @x < reef.width { :left_behind } else { none }
 }
 
-// All pace comes from height. A drop pays in full, and a climb is cheaper where the face is steep,
-// since the water there is rising. So pumping up and down gains pace, but only near the break.
+// This is the pace that comes from height. A drop pays in full, and a climb is cheaper where the
+// face is steep, since the water there is rising. So pumping up and down gains pace, but only near
+// the break.
 fn pace_after(pace: F64, from_lift: F64, to_lift: F64, crest: Crest) -> F64 {
   spec is_covered =
     is_within_limits(pace, crest) and 0.0 <= from_lift <= 1.0 and 0.0 <= to_lift <= 1.0

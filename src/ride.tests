@@ -1,10 +1,11 @@
 import ./sea
 
 // A wave that has broken from x = 0 to `edge`, and stands steep on the rest. It's never advanced,
-// so the edge stays put. Its white water is `age` ticks old.
+// so the edge stays put. Its white water is `age` ticks old. The seabed is sampled every 2 m, so
+// `edge` has to be even.
 fn wave_with_edge(shoulder_depth: F64 = 2.8, age: Int = 30, edge: F64 = 100.0) -> Wave {
   seabed = reef.shaped_reef((x, _) => if x <= edge { 2.5 } else { shoulder_depth })
-  var on = wave.broken_at(100.0, 1.6, seabed)
+  var on = wave.broken_at(edge, 1.6, seabed)
   for _ in 0..age { on.advance(seabed, 0.0) }
   on
 }
@@ -360,4 +361,152 @@ test "a bottom turn scores while the board comes round, and doesn't cancel the c
 
   _ = ride.come_back(1.0, wave_with_edge(edge: 104.0))
   expect ride.score() == 298
+}
+
+// Moves on by a tick, and returns the pace that it gave on top of what height and drag account for.
+pub fn extra_pace_on_tick(edit ride: Ride, on: Wave) -> F64 {
+  before = copy ride
+  _ = ride.advance(on)
+  extra_pace(before, ride, on)
+}
+
+pub fn extra_pace(before: Ride, after: Ride, on: Wave) -> F64 {
+  (after.pace - pace_after(before.pace, before.lift, after.lift, on.crest_at(before.x))).round_to(9)
+}
+
+// Reverses, and rides on to the last tick before the meter is made.
+fn Ride.reverse(edit self, on: Wave) {
+  @steer(if @is_going_right { :left } else { :right }, on)
+  loop {
+    var next = copy self
+    expect next.advance(on) is none
+    if not next.is_coming_round() { return }
+    expect extra_pace_on_tick(edit self, on) == 0.0
+  }
+}
+
+// At 6 m/s, and placed so that a cutback makes its meter `gap` m ahead of an edge at x = 100.
+fn ride_for_cutback(gap: Int, lift: F64 = 0.9, is_climbing: Bool = false) -> Ride {
+  Ride { ..riding_at(101.6 + F64(gap), lift, is_climbing), pace: 6.0 }
+}
+
+test "a cutback within 5 m of the edge gives 1 m/s as the meter is made, and no more after that" {
+  (gap, points, extra) = each((3, 88, 1.0), (5, 80, 1.0), (6, 76, 0.0))
+  on = wave_with_edge()
+  var ride = ride_for_cutback(gap), pressed = copy ride
+  pressed.steer(:left, on)
+  expect pressed.pace.is_near(5.52, 1e-9)
+
+  ride.reverse(on)
+
+  // This is the same face, with its edge far away.
+  var far = copy ride
+  expect far.advance(wave_with_edge(edge: 80.0)) is none
+  expect extra_pace_on_tick(edit ride, on) == extra and ride.score() == points
+  expect ride.pace.is_near(far.pace + extra, 1e-9) and (ride.x, ride.lift) == (far.x, far.lift)
+
+  for _ in 0..10 { expect extra_pace_on_tick(edit ride, on) == 0.0 }
+}
+
+test "a cutback behind the edge rebounds under a falling lip, and not in white water" {
+  (age, points, extra) = each((0, 92, 1.0), (30, 0, 0.0))
+  var ride = Ride { ..riding_at(98.6, 0.6, false), pace: 6.0 }
+  ride.reverse(wave_with_edge(age: 0))
+  expect extra_pace_on_tick(edit ride, wave_with_edge(age: age)) == extra
+  expect ride.score() == points and not ride.is_coming_round() and 0.0 < ride.lift < 0.35
+}
+
+test "beside the edge, a reversal that's taken back gives no pace, and each press costs 8%" {
+  on = wave_with_edge()
+  var ride = ride_for_cutback(3), furthest = ride.x
+  ride.steer(:left, on)
+  expect ride.pace.is_near(0.92 * 6.0, 1e-9)
+
+  while furthest - ride.x < 0.5 {
+    expect extra_pace_on_tick(edit ride, on) == 0.0
+    furthest = max(furthest, ride.x)
+  }
+
+  pace = ride.pace
+  ride.steer(:right, on)
+  expect ride.pace.is_near(0.92 * pace, 1e-9)
+
+  for _ in 0..25 { expect extra_pace_on_tick(edit ride, on) == 0.0 }
+  expect ride.turns.is_empty() and not ride.is_coming_round()
+}
+
+test "beside the edge, a reversal that's too slow to score gives no pace" {
+  on = wave_with_edge()
+  var ride = Ride { ..ride_for_cutback(3), pace: 3.0 }
+  ride.reverse(on)
+  expect extra_pace_on_tick(edit ride, on) == 0.0 and ride.turns.is_empty()
+}
+
+test "cutbacks to the left and to the right on one ride each rebound" {
+  (first, second) = (wave_with_edge(), wave_with_edge(edge: 94.0))
+  var ride = ride_for_cutback(4)
+  ride.reverse(first)
+  expect extra_pace_on_tick(edit ride, first) == 1.0 and ride.score() == 84
+
+  // A short climb leaves room to be dropping for the second.
+  ride.steer(:up, second)
+  for _ in 0..10 { expect extra_pace_on_tick(edit ride, second) == 0.0 }
+  ride.steer(:down, second)
+  while ride.x > 98.6 { expect extra_pace_on_tick(edit ride, second) == 0.0 }
+
+  ride.reverse(second)
+  expect extra_pace_on_tick(edit ride, second) == 1.0 and ride.score() == 84 + 84
+  expect ride.is_going_right and ride.lift > 0.0
+}
+
+test "no other turn rebounds, even right at the edge" {
+  (lift, arrow, points) = each((0.7, Arrow.down, 50), (0.9, Arrow.down, 80), (0.2, Arrow.up, 30))
+  on = wave_with_edge()
+  var ride = riding_at(101.0, lift, is_climbing: arrow == :down)
+  ride.steer(arrow, on)
+  expect ride.score() == points and ride.pace == 7.0
+
+  for _ in 0..10 { expect extra_pace_on_tick(edit ride, on) == 0.0 }
+}
+
+test "a climb still costs pace, so a rebound's waits for the board to drop or reach the lip" {
+  on = wave_with_edge()
+  var ride = ride_for_cutback(3, lift: 0.2, is_climbing: true)
+  ride.reverse(on)
+  drops = each(true, false)
+  loop {
+    before = copy ride
+    extra = extra_pace_on_tick(edit ride, on)
+    expect ride.score() == 88
+    if ride.lift <= before.lift {
+      expect extra == 1.0 and (ride.lift < before.lift) == drops
+      break
+    }
+
+    expect extra == 0.0 and ride.pace < before.pace
+    if drops and ride.lift < 0.6 { ride.steer(:down, on) }
+  }
+
+  for _ in 0..5 { expect extra_pace_on_tick(edit ride, on) == 0.0 }
+}
+
+test "two rebounds on one climb give 1 m/s each when it ends" {
+  (first, second) = (wave_with_edge(), wave_with_edge(edge: 96.0))
+  var ride = Ride { ..ride_for_cutback(3, lift: 0.0, is_climbing: true), pace: 9.0 }
+  ride.reverse(first)
+  expect extra_pace_on_tick(edit ride, first) == 0.0 and ride.score() == 88
+
+  while ride.x > 100.6 { expect extra_pace_on_tick(edit ride, second) == 0.0 }
+
+  // The board is put back down the face, so that the climb lasts.
+  ride.lift = 0.2
+  ride.reverse(second)
+  while ride.lift < 1.0 { expect extra_pace_on_tick(edit ride, second) == 0.0 }
+  expect ride.turns.size == 2 and extra_pace_on_tick(edit ride, second) == 2.0
+}
+
+test "a rebound comes in time to save a board that would have stalled" {
+  (x, ending) = each((101.0, none), (106.0, none), (107.0, some(Ending.left_behind)))
+  var ride = ride_stalling(x, 0.99)
+  expect ride.advance(wave_with_edge()) == ending and ride.score() > 200
 }
