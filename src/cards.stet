@@ -96,7 +96,7 @@ fn callout(app: App) -> Text? {
   if coach.advice(app.heat) is :kick_out { return "CLOSING OUT! Press Space" }
   if ride.seconds_since_turn > callout_seconds { return none }
   scored = try ride.turns.last()
-  "{scored.turn.title} +{scored.points()}"
+  "{scored.turn.title} +{scored.points()}{if scored.is_rebound() { ", rebound" } else { "" }}"
 }
 
 fn results(scores: Scorecard) -> List<Text> {

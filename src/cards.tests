@@ -1,6 +1,6 @@
-import ./app { play_until }
-import ./contest { contest_of, with_cards }
-import ./heat { Heat, current_ride }
+import ./app { play_until, with_heat }
+import ./contest { contest_of, heat_with_rival_about_to_rebound, with_cards }
+import ./heat { Heat, current_ride, heat_about_to_cut_back }
 
 pub fn has_all_instructions(screen: Str) -> Bool {
   instructions.all(line => screen.contains(line))
@@ -38,6 +38,20 @@ test "a cutback is called out when it's scored and not before, even across a pau
 
   after = current_ride(app.heat) else panic("the ride ended early")
   expect callout(app) == some("Cutback +{after.score() - before.score()}")
+}
+
+test "a cutback within 5 m of the edge is called out as a rebound, even on a climb" {
+  (gap, words) = each((3, "Cutback +88, rebound"), (5, "Cutback +80, rebound"), (6, "Cutback +76"))
+  var app = with_heat(App.new(1), heat_about_to_cut_back(gap, each(false, true)), :surfing)
+  app.tick()
+  expect callout(app) == some("{words}")
+}
+
+test "the rival's rebound isn't called out" {
+  var app = with_heat(App.new(1, :club), heat_with_rival_about_to_rebound(), :surfing)
+  app.tick()
+  expect contest_of(app.heat).rival.surfer is :riding(_, ride) and ride.score() == 200 + 88
+  expect callout(app) is none
 }
 
 test "a closeout is called out, and then how the ride ended" {

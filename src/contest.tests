@@ -3,7 +3,7 @@ import ./coach { follow_advice }
 import ./competitor { after_ride, with_scores, with_surfer }
 import ./heat { Heat, advance_without_tactics, with_contest, with_player, with_ticks_left }
 import ./paddler { Arrow, Paddler }
-import ./ride { Ending }
+import ./ride { Ending, extra_pace, ride_about_to_cut_back }
 import ./wave { Crest }
 
 // In these tests the rival presses only the keys that the test does. On reef 1, wave 2 is steep
@@ -206,6 +206,25 @@ fn heat_with_both_riding() -> Heat {
   catch_wave(edit heat, :player)
   expect holder(heat) == :rival
   heat
+}
+
+// We're both riding, and the next tick makes the rival's cutback, 3 m ahead of the edge.
+pub fn heat_with_rival_about_to_rebound() -> Heat {
+  var heat = heat_with_both_riding(), later = copy heat.sea
+  later.advance()
+  ride = ride_about_to_cut_back(3, later.wave(test_wave - 1), is_climbing: false)
+  set_surfer(edit heat, with_surfer(surfer(heat, :rival), :riding(test_wave - 1, ride)))
+  heat
+}
+
+test "the rival's rebound gives it the points and the pace, and gives me neither" {
+  (side, points, extra) = each((Side.rival, 88, 1.0), (Side.player, 0, 0.0))
+  var heat = heat_with_rival_about_to_rebound()
+  :riding(number, before) = surfer(heat, side).surfer else panic("both are riding")
+  wait(edit heat, 1)
+  expect surfer(heat, side).surfer is :riding(_, after)
+    and after.score() == before.score() + points
+    and extra_pace(before, after, heat.sea.wave(number)) == extra
 }
 
 test "my tow ends while the rival rides, so I take priority, and keep it when its tow ends" {

@@ -1,7 +1,8 @@
 import random
+import ./coach { follow_advice }
 import ./competitor { with_scores, with_surfer }
 import ./paddler { Paddler }
-import ./ride { Ride, extra_pace, ride_half_way_back, ride_stalling }
+import ./ride { Ride, extra_pace, ride_about_to_cut_back, ride_half_way_back, ride_stalling }
 import ./wave
 
 // Paddles for every wave that comes near, and back to the lineup after each, until one is caught.
@@ -52,6 +53,14 @@ pub fn with_ride(take heat: Heat, take ride: Ride) -> Heat {
   :riding(number, _) = copy heat.player.surfer else panic("no ride is under way")
   heat.player = with_surfer(heat.player, :riding(number, ride))
   heat
+}
+
+// The next tick makes a cutback, `gap` m ahead of the edge, on a ride that has 200 points.
+pub fn heat_about_to_cut_back(gap: Size, is_climbing: Bool = false) -> Heat {
+  var heat = heat_with_ride()
+  pump_for(edit heat, 150)
+  :riding(number, _) = copy heat.player.surfer else panic("the ride ended early")
+  with_ride(heat, ride_about_to_cut_back(gap, a_tick_later(heat.sea).wave(number), is_climbing))
 }
 
 pub fn with_rides(take heat: Heat, rides: [Size]) -> Heat {
@@ -325,6 +334,24 @@ test "in a zigzag by the edge, each rebound gives 1 m/s once, and every climb co
   }
 
   expect rebounds >= 10
+}
+
+test "kicking out after a rebound keeps its points, and the next ride gets none of its pace" {
+  var heat = heat_about_to_cut_back(3, is_climbing: each(false, true))
+  heat.advance()
+  heat.kick_out()
+  expect heat.player.card.rides == [200 + 88]
+
+  while not heat.player.is_riding() {
+    expect not heat.is_over()
+    follow_advice(edit heat)
+    heat.advance()
+  }
+
+  :riding(number, first) = copy heat.player.surfer else panic("a wave was caught")
+  heat.advance()
+  expect first.pace == 3.0
+  expect current_ride(heat) is some(next) and extra_pace(first, next, heat.sea.wave(number)) == 0.0
 }
 
 test "kicking out before the meter is made leaves the ride without its cutback" {

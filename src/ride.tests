@@ -390,6 +390,14 @@ fn ride_for_cutback(gap: Int, lift: F64 = 0.9, is_climbing: Bool = false) -> Rid
   Ride { ..riding_at(101.6 + F64(gap), lift, is_climbing), pace: 6.0 }
 }
 
+// A ride with 200 points, whose next tick makes a cutback `gap` m ahead of the edge of `on`.
+pub fn ride_about_to_cut_back(gap: Size, on: Wave, is_climbing: Bool) -> Ride {
+  last_broken = on.strips.find_last_where(crest => crest.is_broken()) else panic("there's no edge")
+  x = F64(last_broken + 1 + gap) + 0.2
+  pitch = if is_climbing { 1.0 } else { -1.0 }
+  Ride { ..ride_stalling(x, 0.99), pace: 6.0, lift: 0.5, is_climbing, pitch }
+}
+
 test "a cutback within 5 m of the edge gives 1 m/s as the meter is made, and no more after that" {
   (gap, points, extra) = each((3, 88, 1.0), (5, 80, 1.0), (6, 76, 0.0))
   on = wave_with_edge()

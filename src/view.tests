@@ -2,7 +2,7 @@ import random
 import ./app { Stage, play_until, with_heat }
 import ./competitor { Surfer }
 import ./contest { catch_wave, heat_with_crest_at, with_cards, with_rival_finished }
-import ./heat { Heat, current_ride, with_rides, with_ticks_left }
+import ./heat { Heat, current_ride, heat_about_to_cut_back, with_rides, with_ticks_left }
 import ./ride { Ending }
 
 // A game on a terminal that isn't there.
@@ -120,6 +120,13 @@ test "a turn's points are called out" {
   play_until(edit game.app, app => current_ride(app.heat) is some(ride) and ride.score() > 0)
   scored = current_ride(game.app.heat)?.turns.last() else panic("there's no turn")
   expect game.screen().contains(" {scored.turn.title} +{scored.points()} ")
+}
+
+test "a rebound's callout is shown whole, even at 50 by 14" {
+  app = with_heat(App.new(1), heat_about_to_cut_back(3), :surfing)
+  var game = Game { ..Game.new(each((50, 14), (80, 24))), app, has_color: false }
+  game.app.tick()
+  expect game.screen().contains(" Cutback +88, rebound ")
 }
 
 test "the results list every completed ride, and add up the best two" {
