@@ -202,10 +202,12 @@ pub fn Competitor.advance(edit self, sea: Sea, may_catch: Bool) {
     }
   }
 
-  // A ride starts from paddling, with no points, and sets off away from the peak.
+  // A ride starts from paddling, with no points and the usual pace, and sets off away from the
+  // peak.
   claim if old @surfer is not :riding(_, _) and @surfer is :riding(_, ride) {
     old @surfer is :paddling(_)
       and ride.turns.is_empty()
+      and ride.pace == 3.0
       and ride.is_going_right == (ride.x >= sea.seabed.peak.0)
   }
 

@@ -51,7 +51,15 @@ pub data ScoredTurn { turn: Turn, gap: Size }
 
 pub fn ScoredTurn.points(self) -> Size { @turn.points(@gap) }
 
-pub fn ScoredTurn.is_rebound(self) -> Bool { @turn is :cutback and @gap <= rebound_reach }
+pub fn ScoredTurn.is_rebound(self) -> Bool {
+  claim result == (rebounds_in([self]) == 1)
+
+  @turn is :cutback and @gap <= rebound_reach
+}
+
+spec fn rebounds_in(turns: [ScoredTurn]) -> Int {
+  turns.count(scored => scored.turn is :cutback and scored.gap <= 5)
+}
 
 // The board has been pointed the other way along the wave, and has yet to come a meter back.
 data Reversal {
@@ -81,10 +89,13 @@ pub type Ride {
   // A climb always costs pace, so a rebound that's made on one is owed its pace until that ends.
   rebounds_owed: Size = 0,
 }
+  // No ride is owed pace for a rebound that it didn't make.
+  claim @rebounds_owed <= rebounds_in(@turns)
 
 pub fn Ride.new(x: F64, is_going_right: Bool) -> Ride {
   claim identical(result.x, x) and result.is_going_right == is_going_right
   claim result.turns.is_empty() and result.reversal is none
+  claim result.pace == 3.0 and result.rebounds_owed == 0
 
   Ride { x, is_going_right, x_at_last_reversal: x }
 }
@@ -188,6 +199,7 @@ pub fn Ride.steer(edit self, arrow: Arrow, on: Wave) {
 
   // Steering alone moves the surfer nowhere and gains them no pace, and turning round costs some.
   claim identical(@x, old @x) and identical(@lift, old @lift) and identical(@balance, old @balance)
+  claim @rebounds_owed == old @rebounds_owed
   claim if @is_going_right == old @is_going_right {
     identical(@pace, old @pace)
   } else if 0.0 <= old @pace <= 50.0 {
@@ -250,6 +262,10 @@ fn Ride.come_round(edit self, on: Wave) {
 }
 
 fn Ride.pay_rebounds(edit self) {
+  claim identical(@pace, old @pace + F64(old @rebounds_owed))
+  claim if 0.0 <= old @pace <= 100.0 { @pace >= old @pace }
+  claim if 0.0 <= old @pace <= 100.0 and old @rebounds_owed == 0 { @pace == old @pace }
+
   @pace += F64(@rebounds_owed) * rebound_pace
   @rebounds_owed = 0
 }
@@ -257,6 +273,11 @@ fn Ride.pay_rebounds(edit self) {
 // How far the board has come from `x`, in the way that it's pointing.
 spec fn Ride.meters_from(self, x: F64) -> F64 {
   (@x - x) * if @is_going_right { 1.0 } else { -1.0 }
+}
+
+// The rebounds that were owed `before`, and those that have been made since.
+spec fn Ride.rebounds_due(self, before: Ride) -> Int {
+  before.rebounds_owed + rebounds_in(@turns) - rebounds_in(before.turns)
 }
 
 // The claims about pace need limits, for the sake of rounding. These are far beyond any real ride.
@@ -317,11 +338,26 @@ pub fn Ride.advance(edit self, on: Wave) -> Ending? {
     }
   }
 
-  // Any drop of a millionth of the face gains pace, and a climb or a level run loses it. White
-  // water can all but stop a board, and then there may be none to lose.
+  // A rebound adds 1 m/s to the pace that height and drag leave, on the first tick that isn't a
+  // climb, and is then owed no more. Nothing else adds any.
+  claim @rebounds_owed == if @lift > old @lift { @rebounds_due(old self) } else { 0 }
+  claim identical(
+    @pace,
+    if @lift > old @lift {
+      pace_after(old @pace, old @lift, @lift, on.crest_at(old @x))
+    } else {
+      pace_after(old @pace, old @lift, @lift, on.crest_at(old @x)) + F64(@rebounds_due(old self))
+    },
+  )
+
+  // Any drop of a millionth of the face gains pace, and a climb loses it, even with a rebound. So
+  // does a level run without one. White water can all but stop a board, and then there may be none
+  // to lose.
   claim if is_within_limits(old @pace, on.crest_at(old @x)) and 0.0 <= old @lift <= 1.0 {
     (if old @lift - @lift >= 1e-6 { @pace > old @pace })
-      and (if @lift >= old @lift { @pace < max(old @pace, 0.1) })
+      and (if @lift > old @lift or (@lift == old @lift and @rebounds_due(old self) == 0) {
+        @pace < max(old @pace, 0.1)
+      })
   }
 
   crest = on.crest_at(@x)
@@ -334,6 +370,8 @@ pub fn Ride.advance(edit self, on: Wave) -> Ending? {
   @lift = lift
   @x += @swing * @pace * tick_seconds
   @come_round(on)
+  prove @rebounds_owed == @rebounds_due(old self)
+  prove identical(@pace, pace_after(old @pace, old @lift, @lift, on.crest_at(old @x)))
   if not is_rising { @pay_rebounds() }
 
   // There's room to tuck in under a falling lip, but not up beside it.
@@ -351,6 +389,7 @@ pub fn Ride.advance(edit self, on: Wave) -> Ending? {
 fn pace_after(pace: F64, from_lift: F64, to_lift: F64, crest: Crest) -> F64 {
   spec is_covered =
     is_within_limits(pace, crest) and 0.0 <= from_lift <= 1.0 and 0.0 <= to_lift <= 1.0
+  claim if is_covered { 0.0 <= result <= 100.0 }
   claim if is_covered and from_lift - to_lift >= 1e-6 { result > pace }
   claim if is_covered and to_lift >= from_lift { result < max(pace, 0.1) }
 
