@@ -37,6 +37,10 @@ water is shallow, and yellow marks where the last wave broke. The bottom line gi
   went the old way, and scores by the gap to the edge at that moment, or not at all in white water.
   Reverse again, kick out or lose the wave before then, and there's no cutback, but ↑, ↓ and a pause
   don't spoil it. Every reversal costs 8% of your pace, whether or not it comes to count.
+- **Rebound off the break.** A cutback that scores 5 m or less from the edge, on either side of it
+  and whichever way you've turned, gives 1 m/s of extra pace, and is called out as in "Cutback +88,
+  rebound". That's ordinary pace, and wears off like any other. Climbing always costs pace, so if
+  you're on the way up, it comes when you start to drop or reach the lip. No other turn rebounds.
 - **Get out in time.** A second in white water is a wipeout, which loses the ride's points.
 
 ## A heat against a rival
@@ -75,10 +79,11 @@ and how its last ride ended.
   5 m. Otherwise they move just as they would with no wave there. How high the foam is just there,
   and which wave is next, are only tested.
 - **Pace.** On every tick of a ride, dropping by a millionth of the face or more gains pace, and
-  climbing or staying level loses it. A key press alone never gains any, and a reversal costs some.
-  Below 0.1 m/s there may be none to lose, and the proof says only that those leave the board below
-  0.1 m/s. That's for a surfer on the face at up to 50 m/s, on a wave of up to 10 m, in 0.01 to 10 m
-  of water. That real rides stay within those limits, and how the board moves, are only tested.
+  climbing loses it. So does staying level, unless a rebound gives its pace on that tick. A key
+  press alone never gains any, and a reversal costs some. Below 0.1 m/s there may be none to lose,
+  and the proof says only that those leave the board below 0.1 m/s. That's for a surfer on the face
+  at up to 50 m/s, on a wave of up to 10 m, in 0.01 to 10 m of water. That real rides stay within
+  those limits, and how the board moves, are only tested.
 - **Turns.** A press of ↑ or ↓ is recorded as a turn exactly when it has the pace and the height
   that the turn needs, out of white water, on a wave that has a breaking edge. Off the lip needs a
   steep face. Holding a key earns nothing more. A turn is recorded with its true gap to the nearest
@@ -90,6 +95,10 @@ and how its last ride ended.
   leaves the board 1 m back from the furthest that it went, exactly when the press had the pace and
   the run, out of white water, and the board is now out of white water on a wave with an edge.
   Either way it can't score after that. Reversing again cancels it, and ↑ and ↓ don't.
+- **Rebounds.** A turn is a rebound exactly when it's recorded as a cutback 5 m or less from the
+  edge. Each adds 1 m/s once, to the ride that made it, at the end of the first tick from then on
+  that isn't a climb, if the ride lasts that long. Otherwise a tick's pace comes from height and
+  drag alone, and every ride starts at 3 m/s with nothing left over. The callout is only tested.
 - **Advice.** On an unbroken face, it never asks for a reversal while the board has yet to come a
   meter back from the last one. Before the horn, it says that your next wave is the rival's exactly
   when the rival has caught or called it. The rest of the advice is only tested.
