@@ -64,64 +64,62 @@ and how its last ride ended.
 - If both would catch a wave on the same tick, the holder gets it.
 
 ## What's proved
-- **Breaking.** At each tick, a part of any wave in the sea breaks exactly when its height reaches
-  0.78 of the depth, which is the seabed's there plus the sea's tide, and it stays broken. Nothing
-  that either surfer does changes the sea. Working out the seabed and the tide, and showing them, is
-  only tested.
-- **Shoaling.** A wave's speed comes from the water beneath it alone, and until it breaks, its
-  height from that and its swell. A centimeter less water makes it slower, taller and steeper, for
-  depths from 0.3 to 10 m and swells from 0.5 to 3 m.
+The proofs are about the game's rules. Reading the keys, keeping time and all that's shown or
+printed are only tested. So are which wave is next, and its height and steepness just where you are.
+
+- **Breaking.** A part of a wave breaks exactly when its height reaches 0.78 of the depth there,
+  counting the tide, and it stays broken. Nothing that either surfer does changes the sea. Working
+  out the seabed and the tide is only tested.
+- **Shoaling.** A wave's speed depends only on the water beneath it. Until it breaks, its height
+  depends only on that and its swell. A centimeter less water makes it slower, taller and steeper,
+  for depths from 0.3 to 10 m and swells from 0.5 to 3 m.
 - **Catching.** The next wave is caught exactly when it's steep, unbroken and close behind a board
   that's up to speed, unless priority or the horn forbids it. A ride starts with no points and sets
-  off away from the peak. How the board gets up to speed, which wave is next, and how steep it is
-  just there, are only tested.
-- **Foam.** The next wave pushes a paddler exactly when it's white water of 0.3 m or more, within
-  5 m. Otherwise they move just as they would with no wave there. How high the foam is just there,
-  and which wave is next, are only tested.
-- **Pace.** On every tick of a ride, dropping by a millionth of the face or more gains pace, and
-  climbing loses it. So does staying level, unless a rebound gives its pace on that tick. A key
-  press alone never gains any, and a reversal costs some. Below 0.1 m/s there may be none to lose,
-  and the proof says only that those leave the board below 0.1 m/s. That's for a surfer on the face
-  at up to 50 m/s, on a wave of up to 10 m, in 0.01 to 10 m of water. That real rides stay within
-  those limits, and how the board moves, are only tested.
-- **Turns.** A press of ↑ or ↓ is recorded as a turn exactly when it has the pace and the height
-  that the turn needs, out of white water, on a wave that has a breaking edge. Off the lip needs a
-  steep face. Holding a key earns nothing more. A turn is recorded with its true gap to the nearest
-  edge of the wave that's being ridden, and is never changed or lost while the ride lasts. Within
-  25 m, each meter nearer scores more for the same kind of turn. A ride's score is the sum of its
-  turns' points. How steep the face is at the surfer, and that foam beside it doesn't flatten it, are
-  only tested.
-- **Cutbacks.** No key press scores one. A reversal is recorded as a cutback on the first tick that
-  leaves the board 1 m back from the furthest that it went, exactly when the press had the pace and
-  the run, out of white water, and the board is now out of white water on a wave with an edge.
-  Either way it can't score after that. Reversing again cancels it, and ↑ and ↓ don't.
-- **Rebounds.** A turn is a rebound exactly when it's recorded as a cutback 5 m or less from the
-  edge. Each adds 1 m/s once, to the ride that made it, at the end of the first tick from then on
-  that isn't a climb, if the ride lasts that long. Otherwise a tick's pace comes from height and
-  drag alone, and every ride starts at 3 m/s with nothing left over. The callout is only tested.
+  off away from the peak. How the board gets up to speed is only tested.
+- **Foam.** White water pushes a paddler exactly when it's at least 0.3 m high and within 5 m behind
+  them. Otherwise they move as if no wave were there. That the game applies this rule to each wave
+  that comes is only tested.
+- **Pace.** Dropping gains pace, and climbing loses it. So does staying level, unless a rebound pays
+  just then. A key press alone never gains any, and a reversal costs some. How much is gained or
+  lost, and how the board moves, are only tested. A board below 0.1 m/s may have none to lose, and a
+  drop of under a millionth of the face isn't counted. The proof covers a surfer on the face at up
+  to 50 m/s, on a wave of up to 10 m, in 0.01 to 10 m of water. That real rides stay within those
+  limits is only tested.
+- **Turns.** A press of ↑ or ↓ counts as a turn exactly when it has the pace and the height that the
+  turn needs, out of white water, on a wave that has a breaking edge. Off the lip also needs a steep
+  face. Holding a key earns nothing more. A turn is scored by its true gap to the nearest edge of
+  your wave, and is never changed or lost while the ride lasts. Within 25 m, each meter nearer
+  scores more for the same kind of turn. A ride's score is the sum of its turns' points. The most
+  that each kind is worth is only tested.
+- **Cutbacks.** No key press scores one by itself. A reversal has one chance, when the board is
+  first 1 m back from the furthest that it went. It counts exactly when you pressed with enough
+  pace, at least 4 m along from the last reversal, you were out of white water both then and now,
+  and the wave has an edge. Reversing again cancels it, and ↑ and ↓ don't.
+- **Rebounds.** Every cutback that scores 5 m or less from the edge is a rebound, and no other turn
+  is. Each adds 1 m/s once, to the ride that made it. That comes at once, or on a climb when the
+  board stops rising, if the ride lasts that long. A reversal that doesn't score adds none, and
+  every ride starts at 3 m/s with nothing left over.
 - **Advice.** On an unbroken face, it never asks for a reversal while the board has yet to come a
   meter back from the last one. Before the horn, it says that your next wave is the rival's exactly
   when the rival has caught or called it. The rest of the advice is only tested.
-- **Endings.** A tick is judged at the place where the surfer began it. If that's an unbroken face
-  they don't wipe out, and if it's white water the ride isn't completed. Out of white water, kicking
-  out works. Otherwise a ride is completed exactly when the surfer is clear of the break, and is
-  near the beach, out of pace or off the reef. The horn doesn't end it, and no key shortens the tow
-  after it. When a broken wave turns white, and how long a wipeout and a tow take, are only tested.
+- **Endings.** You can't wipe out on an unbroken face, or complete a ride in white water. Anywhere
+  but in white water, kicking out works. A ride completes by itself exactly when you're clear of the
+  break, and are near the beach, out of pace or off the reef. Each tick goes by the water where you
+  began it. The horn doesn't end a ride, and no key shortens the tow after it. When a broken wave
+  turns white, that it then wipes you out, and how long a tow takes are only tested.
 - **The total.** A ride that ends in anything but a wipeout goes on the card once, with its score,
   and nothing else does. The total is the sum of the two highest on the card. During a heat nothing
   lowers it or starts another reef, and nothing changes the heat during a pause. Unless you quit, a
-  heat ends only when time is up and neither surfer is riding. Showing the total, and printing it on
-  the way out, are only tested.
+  heat ends only when time is up and neither surfer is riding.
 - **Priority.** No wave is ridden by both of you, and nobody catches one after the horn or while the
   other's call on it stands. Calls are made, priority changes hands and waves are refused just as
-  the rules above say, and at no other time. Which wave is next, and showing priority, are only
-  tested.
-- **Fair play.** The rival changes only by the same tick that moves you, and then at most one key,
-  so all that's proved of your rides and your total holds for its own. Your keys don't move it. All
-  that it can do to you is keep you off a wave. Where it starts is only tested.
+  the rules above say, and at no other time.
+- **Fair play.** The rival presses at most one key a tick, and catches waves, rides and scores by
+  your rules, so all that's proved of your rides and your total holds for its own. Your keys don't
+  move it, and all that it can do to you is keep you off a wave. Where it starts, and that it
+  paddles and is towed no faster than you, aren't proved.
 - **Winning.** One card beats another exactly when it has the higher total, or the same total and
   the higher best ride. The score that's needed is the smallest that would win with one more ride.
-  Showing those is only tested.
 
 ## What's only tested
 - The same wave on the same tide breaks on the same line, whatever other waves there are, and the
