@@ -265,18 +265,6 @@ test "after a reversal that it asked for, the advice asks for no other until the
   }
 }
 
-// These were recorded before there were rivals.
-test "alone, the same keys at the same ticks give the rides that they always have" {
-  (seed, last_tick, rides) = each(
-    (0, 6700, "[596, 446, 604, 572, 612, 517, 511]"),
-    (7, 6735, "[595, 493, 589, 471, 512, 501, 467]"),
-    (8, 6733, "[356, 531, 625, 727, 590]"),
-  )
-  var heat = Heat.new(seed)
-  play(edit heat, rides: 99)
-  expect "{heat.player.card.rides}" == rides and heat.sea.ticks == last_tick
-}
-
 test "the advice says that a wave is the rival's once it's called, and after it's been ridden" {
   var heat = heat_with_crest_at(66.0, holder: :rival)
   put(edit heat, :rival, along: -5.0, ahead: 10.0)

@@ -396,3 +396,69 @@ test "on reef 7, the waves break in the same places at the same ticks with any r
 
   expect contested.contest is some(contest) and contest.rival.card.total() > 0
 }
+
+// The keys of whole heats. A dot is eight ticks.
+const keys_on_reef_0 = """
+  .........................s.s.s.s.s.s.s.s...w...s...w...s...w...s...aw..d.s...w...s...w...s...w..
+  .s...w...s...w...s...w...s...w...s....w.................s.s.s.s.s.s.s.s.s.s.s.s.s.s.s.s.s.s.s...
+  .w....s....w....s....w....s....w....s....w...s...w...s...w...s...w...s...w...s...w..............
+  ...s.s.s.s.s.s.s.s.s.s.s.....................s.s.s.s.s.s.s.s.s.s.s.s....w...s...w...s...w...s...
+  w...s...w...s...w...s...w...s...w...s...w...s...w...s...w.......................................
+  s.s.s.s.s.s.s.s.s....w...s...w...s...w.a..ds...w...s...w...s...w...s...w...s...w...s...w...s...w
+  ...s...w...s...w...s...w.......................................s.s.s.s.s.s....w...s...w...s...w.
+  ..s...w.a..ds...w...s...w...s...w...s...w...s...w...s...w...s...w...s...w...s...................
+  s.w.w.w.w.w.w.w.w...........s.s.s.s.s.s.s....w....s....w..a..s.d...w...s...w...s...w...s...w...s
+  ...w...s...w...s...w..a.s..d.w...s...w...s...w....................s.s.s.s.w.w.w.w.w.w.w.w.w.w...
+  ......s.s.s.s.s.s.s....w....s....w...a.s..d..w...s...w...s...w...s...w...s...w...s...w...s...w..
+  a.s..d.w...s...w...s...w....
+  """
+
+const keys_on_reef_7 = """
+  ............................s.s.s.s.s.s.s.s.s....w....s...w...s...w...s...aw..d.s...w...s...w...
+  s...w...s...w...s...w...s...w...s...w...s....w..................s.s.s.s....w...s...w...s...w...s
+  ...w...s...w...s...aw..d.s...w...s...w...s...w...s...w...s...w...s...................s.s.s.s....
+  w...s...w...s...w...s..a.w.d..s...w...s...w...s...w...s...w...s...w...as..d.w...s...w...s...w...
+  s...w.................s.s.s.......................s.s.s.s.s.s.s.s.s.s.s....w....s....w...a.s.d..
+  .w...s...w...s...w...s...w...s...w...s...w...s...w...s...w...s...w...s..........................
+  ..........................................s.s.s.s.s.s.s.s....w...s...aw...ds...w...s...w...s...w
+  ...s...w...s...w...s...w...s...w...s...w...as..d.w...s...w...s..................................
+  .......s.s.s.s.s.s.s....w...s...w...s.a..w.d..s...w...s...w...s...w...s...w...s...w...s...w...s.
+  ..aw..d.s...w...s...w....................s.s.s.s.s.s.s.s.s.s.s.s.s.s.s.s......................s.
+  s.s.s.s.s.s.s.s.s.s....w....s....w....s....w....s....w....s....w....s...w...s...w...s...w...s...
+  w...s.
+  """
+
+const keys_on_reef_8 = """
+  s.s.s.s.s.s.s.s.s.s.s.s.s.s......................s.s.s.s.s.s.s.s.s....w...s...w...s...w...s...w.
+  ..s...w...s...w...s...w...s...w...s...w...s...w...s...w........................................s
+  .s.s.s.s.s....w....s....w.a...ds....w....s....w....s....w...s...w...s..a.w.d...s...w...s...w...s
+  ...w...s....w...................s.s.s.s........................................................s
+  .s.s.s.s.s.s....w...s...w...s...w.a..ds...w...s...w...s...w...s...w...s...w...s...w...s...w...s.
+  .a.w.d..s...w...s..................s.......................................................s.s.s
+  .s.s.s.s.s....w...s...w...s...w...s...w.a..s.d..w...s...w...s...w...s...w...s...w...s...w...s.a.
+  .dw...s...w...s...w..................s.s.s.s.s.s................................................
+  ....s.s.s.s.s.s.s.s.s.s....w...s...w...s...w...s...w...s...w...s.a..w.d..s...w...s...w...s...w..
+  ............................w.w.w.w.w..................s.s.s.s.s.s.s.s....w...s...w...s..a.w.d..
+  s...w...s...w...s...w...s...w...s...w.a..ds...w...s...w...s...w...s...w...s...w....
+  """
+
+// These were recorded before there were rivals.
+test "alone, the same keys at the same ticks give the rides that they always have" {
+  (seed, keys, last_tick, rides) = each(
+    (0, keys_on_reef_0, 6700, "[596, 446, 604, 572, 612, 517, 511]"),
+    (7, keys_on_reef_7, 6735, "[595, 493, 589, 471, 512, 501, 467]"),
+    (8, keys_on_reef_8, 6733, "[356, 531, 625, 727, 590]"),
+  )
+  var heat = Heat.new(seed)
+  for key in keys.replace("\n", "").chars {
+    match key {
+      'w' => heat.press(:up)
+      's' => heat.press(:down)
+      'a' => heat.press(:left)
+      'd' => heat.press(:right)
+      else => for _ in 0..8 { heat.advance() }
+    }
+  }
+
+  expect heat.is_over() and "{heat.player.card.rides}" == rides and heat.sea.ticks == last_tick
+}
