@@ -165,6 +165,23 @@ test "at a good spot, the wave that comes is unbroken, and stands up within a sh
   }
 }
 
+test "on reef 146, a good spot and then PADDLE! catch the small wave after the first ride" {
+  var heat = Heat.new(146), told = List<Advice>()
+  play(edit heat, rides: 1, ticks_between_looks: 1)
+  while heat.player.surfer is :towed(_) { heat.advance() }
+
+  number = heat.player.next_wave(heat.sea) else panic("no wave is coming")
+  expect heat.sea.wave(number).swell.round_to(1) == 1.1
+  while heat.player.next_wave(heat.sea) == some(number) {
+    told.push(advice(heat))
+    follow_advice(edit heat)
+    heat.advance()
+  }
+
+  told.dedup()
+  expect told == [:move_in, :wait, :paddle] and heat.player.waves.has(number)
+}
+
 test "on a wave, the advice reads the face ahead, on either arm" {
   // The depth at each distance from the peak, in tens of meters. A wave of 1.6 m breaks in 2.5.
   (depths, distance, is_heading_out, expected) = each(
