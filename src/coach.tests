@@ -1,6 +1,6 @@
-import ./competitor { with_scores }
+import ./competitor { Competitor, with_scores, with_surfer }
 import ./contest { act, catch_wave, heat_with_crest_at, put }
-import ./tactics { Skill }
+import ./tactics { Skill, Tactics }
 import ./heat {
   current_ride, heat_with_ride, meters_back, paddling_at, pump_for, with_contest, with_player,
   with_ticks_left,
@@ -180,6 +180,72 @@ test "on reef 146, a good spot and then PADDLE! catch the small wave after the f
 
   told.dedup()
   expect told == [:move_in, :wait, :paddle] and heat.player.waves.has(number)
+}
+
+// A surfer who was told that they're in a good spot for the wave with this number.
+data Attempt { competitor: Competitor, number: Int }
+
+// The good spots on a grid over the whole reef, for waves that have yet to come close.
+fn attempts_on(sea: Sea) -> List<Attempt> {
+  var attempts = List<Attempt>()
+  for column in 10..=290 by 20 {
+    for row in 40..=235 by 3 {
+      paddler = Paddler { x: F64(column), y: F64(row) }
+      number = sea.next_wave_at(paddler.x, paddler.y) else continue
+      if paddling_advice(paddler, sea) is :wait
+          and paddler.y - sea.wave(number).crest_at(paddler.x).y > 15.0 {
+        competitor = with_surfer(Competitor.new(:player, sea), :paddling(paddler))
+        attempts.push(Attempt { competitor, number })
+      }
+    }
+  }
+
+  attempts
+}
+
+// Puts a surfer at every good spot, every ten seconds, and has them follow the advice until their
+// wave has come. Returns the swell of each one's wave, and whether they caught it.
+fn outcomes_of_good_spots(seed: Int, ticks_between_looks: Int) -> List<(F64, Bool)> {
+  var sea = Sea.new(seed), attempts = List<Attempt>(), outcomes = List<(F64, Bool)>()
+
+  // In the water, the pro does just what the advice says, at once.
+  tactics = Tactics.new(:pro, seed)
+  while sea.ticks < 1500 or not attempts.is_empty() {
+    if sea.ticks < 1500 and sea.ticks % 250 == 0 { attempts += attempts_on(sea) }
+    sea.advance()
+    for edit attempt in attempts {
+      edit competitor = attempt.competitor
+      competitor.advance(sea, may_catch: true)
+      if competitor.next_wave(sea) != some(attempt.number) {
+        outcomes.push((sea.wave(attempt.number).swell, competitor.is_riding()))
+      } else if sea.ticks % ticks_between_looks == 0
+          and tactics.choose(competitor.surfer, sea) is some(action) {
+        competitor.act(action, sea)
+      }
+    }
+
+    attempts.retain(attempt => attempt.competitor.next_wave(sea) == some(attempt.number))
+  }
+
+  outcomes
+}
+
+test "from a good spot anywhere, following the advice misses at most 1 in 50 waves of any size" {
+  set_time_limit(120s)
+  ticks_between_looks = each(1, 8)
+  var tries = List.filled(10, 0), misses = List.filled(10, 0)
+  for seed in 0..30 {
+    for (swell, is_caught) in outcomes_of_good_spots(seed, ticks_between_looks) {
+      // There's a size for each 0.1 m, from 1.1 to 2.1.
+      size = ((swell - 1.1) * 10.0).floor().to_int(0, 9) else panic("no wave is that size")
+      tries[size] += 1
+      if not is_caught { misses[size] += 1 }
+    }
+  }
+
+  for size in 0..10 {
+    expect tries[size] >= 200 and 50 * misses[size] <= tries[size]
+  }
 }
 
 test "on a wave, the advice reads the face ahead, on either arm" {
