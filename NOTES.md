@@ -38,6 +38,9 @@ rebound, and is called out as one, but its 1 m/s waits until the board stops ris
 - A cutback that scores 5 m or less from the edge is a rebound. Its pace comes at the end of that
   tick, in time to save a board that would have stalled. On a climb it comes on the first tick that
   drops or is level, as along the lip, and it's lost if the ride ends first.
+- "PADDLE!" comes when the crest is within 12 m, or within eight times the wave's height if that's
+  less. Over reefs 0 to 499, obeying "Good spot" and then "PADDLE!" misses at most 1 in 50 waves
+  under 1.2 m, and 1 in 50 of the rest, at once or three times a second.
 - After any reversal, even one that can't score, the advice asks for no other until the meter is
   made, unless the wave has already broken where you are. It still warns of a closeout meanwhile.
 - Drag slows a board that's level or climbing, but never outweighs a drop, even in white water. There

@@ -134,8 +134,12 @@ printed are only tested. So are which wave is next, and its height and steepness
 - The readings, the callouts and the results say what's happening in the game, and both charts show
   the surfers.
 - Following the advice catches a wave from anywhere, and a "good spot" is one where the next wave
-  arrives unbroken and soon stands up. That particular wave can still be missed, since a small one
-  breaks behind a surfer who paddles too early.
+  arrives unbroken and soon stands up.
+- Obeying "Good spot" and then "PADDLE!" misses at most 1 wave in 50, of any size, whether you react
+  at once or three times a second. Alone on reefs 0 to 499 it missed none, of over 270 waves under
+  1.2 m and 2,650 bigger ones, as slow/misses.stet counts. From good spots elsewhere on a reef, it
+  has missed about 1 in 20,000. A "PADDLE!" with no "Good spot" before it is only a last chance, as
+  when a wave is already on you at the end of a tow, or you're inside the break.
 - The clock runs only while surfing, so a pause costs no time.
 - The screen, at sizes from nothing up to 80 by 24, the keys, and putting the terminal back.
   test/run.stet catches a wave in the built program.

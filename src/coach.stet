@@ -26,8 +26,10 @@ pub table Advice | words: Str                                      | is_urgent: 
   rest           | "The jet ski is taking you back to the lineup." | false
 }
 
-// It's time to paddle when the crest is this many meters away.
-const paddling_distance = 12.0
+// It's time to paddle when the crest is this many meters away. A small wave stands up in shallow
+// water, where it's hardly faster than the board, so from further off it would break before it had
+// caught up.
+fn paddling_distance(next: Wave) -> F64 { min(8.0 * next.swell, 12.0) }
 
 // How much shallower the water gets while the surfer paddles for a wave.
 const depth_lost_paddling = 0.45
@@ -91,7 +93,7 @@ fn paddling_advice(paddler: Paddler, sea: Sea) -> Advice {
   }
 
   if depth > catching_depth + depth_lost_paddling { return :move_in }
-  if paddler.y - crest.y < paddling_distance { return :paddle }
+  if paddler.y - crest.y < paddling_distance(next) { return :paddle }
   if depth < next.breaking_depth() + depth_lost_paddling { return :move_out }
   if has_shallows(next.breaking_depth(), sea, paddler.x, crest.y, paddler.y) {
     :move_out
