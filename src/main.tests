@@ -2,6 +2,7 @@
 import sockets { FakeSignals }
 import system { FakeEnv, FakeLog, FakeStdin, FakeStdout }
 import unix { FakeTerminal }
+import extra/tui
 import ./app { play_until }
 import ./coach
 import ./contest { contest_of }
@@ -154,4 +155,38 @@ test "the total of the best two rides is printed on the way out, without the rid
   [second, worst, best] = heat.player.card.rides else panic("there are three rides")
   expect 0 < worst < second < best
   expect main() == 0 and Stdout.out.ends_with("Reef 2: {best + second} points\n")
+}
+
+// The rows of the picture on reef 6 at 3:57, on a terminal with these variables.
+fn picture_under(variables: [(Text, Text)], is_paused: Bool) -> List<Text> {
+  Env.arguments = ["6"]
+  Env.vars = Map.of_pairs(variables)
+  Stdout.out.clear()
+  Stdin.after(1s, " ")
+  Stdin.after(4020ms, if is_paused { "p" } else { "" })
+  Stdin.after(4030ms, "q")
+  expect main() == 0
+
+  // This stops short of leaving the full screen.
+  var screen = tui.Pane.new(80, 24, 0)
+  _ = screen.push(Stdout.out.cut_bytes("\x1b[?1049l").0)
+  lines = screen.frame(0).text().lines().map(line => "{line}")
+  expect lines[0].starts_with(" 3:57 ")
+  copy lines[1..22]
+}
+
+test "on reef 6 with no color, a line of ~ crosses each chart above my mark" {
+  run_as_written()
+  (is_paused, left) = each((false, 60), (true, 0))
+  rows = picture_under([("TERM", "xterm-256color"), ("NO_COLOR", "1")], is_paused)
+    .map(row => row.pad_end(80).char_list())
+  my_row = rows.find_where(row => row[left..].has('█')) else panic("I'm not on the chart")
+  for column in left..80 { expect rows[..my_row].any(row => row[column] == '~') }
+}
+
+test "on reef 6 with 16 colors, the view and the charts are as they are with none" {
+  run_as_written()
+  is_paused = each(false, true)
+  expect picture_under([("TERM", "xterm")], is_paused)
+    == picture_under([("TERM", "xterm"), ("NO_COLOR", "1")], is_paused)
 }
