@@ -97,3 +97,42 @@ test "both charts show both surfers, however close they are, even without colors
   picture.show(edit frame, 0, has_color: false)
   expect frame.text().contains("█") and frame.text().contains("R")
 }
+
+type Seconds = u8 where it <= 60
+
+test "in characters, a cell is ~ just if an unbroken crest crosses it and no surfer is on top" (
+  seed: Int,
+  seconds: Seconds,
+  columns: Cells,
+  rows: Cells,
+) {
+  set_time_limit(120s)
+  var heat = Heat.new(seed, :club)
+  for _ in 0..25 * Int(seconds) { heat.advance() }
+
+  // The player is on a crest, if there's one to be on.
+  if heat.sea.waves.values().first_where(each => each.strips[100].y > 10.0) is some(under) {
+    heat = paddling_at(heat, 100.0, under.strips[100].y)
+  }
+
+  var picture = Picture.new(columns, rows), frame = Frame.new((columns, rows))
+  scale = 150.0 / F64(rows)
+  draw(edit picture, heat, Window { left: 0.0, top: 0.0, scale })
+  picture.show(edit frame, 0, has_color: false)
+  lines = frame.text().lines().map(line => line.pad_end(columns).char_list())
+  for row, line in lines {
+    for column, shown in line {
+      has_mark = [picture.at(column, 2 * row), picture.at(column, 2 * row + 1)].any(
+        paint => paint == surfer_color or paint == rival_color
+      )
+      has_crest = heat.sea.waves.any((_, each) => {
+        crest = each.crest_at((F64(column) + 0.5) * scale)
+        not crest.is_broken() and (crest.y / scale / 2.0).floor() == F64(row)
+      })
+
+      expect (shown is '█' | 'R') == has_mark and (shown == '~') == (has_crest and not has_mark)
+    }
+  }
+
+  expect lines.size == rows
+}

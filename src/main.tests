@@ -190,3 +190,22 @@ test "on reef 6 with 16 colors, the view and the charts are as they are with non
   expect picture_under([("TERM", "xterm")], is_paused)
     == picture_under([("TERM", "xterm"), ("NO_COLOR", "1")], is_paused)
 }
+
+test "any terminal gets pixels if it has 256 colors or more, and the same characters if it hasn't" {
+  run_as_written()
+  (term, colorterm, has_enough) = each(
+    ("xterm", "truecolor", true),
+    ("xterm-256color", "", true),
+    ("screen-256color", "", true),
+    ("screen", "", false),
+    ("linux", "", false),
+    ("vt100", "", false),
+  )
+  shown = picture_under([("TERM", term), ("COLORTERM", colorterm)], is_paused: false)
+  in_characters = picture_under([("TERM", term), ("NO_COLOR", "1")], is_paused: false)
+  expect if has_enough {
+    shown.any(row => row.contains("▀")) and not shown.any(row => row.contains("~"))
+  } else {
+    shown == in_characters
+  }
+}
