@@ -9,7 +9,8 @@ four minutes make your total.
     tmp/main 6                # reef 6, with the same waves and tide every time
     tmp/main 6 --rival club   # the same, against a computer surfer: novice, club or pro
 
-It's best at 80 by 24 or larger, with 24-bit color. It also works with 256 colors, or none. Keys
+It's best at 80 by 24 or larger, with 24-bit color, and also works with 256 colors. With fewer, or
+none, the view and the charts are drawn in characters, and `~` on a chart is an unbroken crest. Keys
 can lag in a very large terminal, such as 480 by 135. The title and the results fit in 50 by 14.
 
 ## How to play
@@ -46,7 +47,7 @@ water is shallow, and yellow marks where the last wave broke. The bottom line gi
 ## A heat against a rival
 On the title and the results, `v` steps through no rival, the novice, the club surfer and the pro.
 The rival surfs by your rules, starting on the left of the peak, and you never collide. It's violet,
-or drawn with `R` if there's no color, and on the charts it's a cross where you're a plus. Its form
+or `R` when it's drawn in characters, and on the charts it's a cross where you're a plus. Its form
 varies from reef to reef, the club surfer's most of all, and doesn't depend on the score.
 
 **The higher total wins,** then the higher best ride, and otherwise it's a draw. After the horn
@@ -132,7 +133,7 @@ printed are only tested. So are which wave is next, and its height and steepness
   three times a second. One who turns tighter than that wins more.
 - The same reef, rival and keys at the same ticks give the same heat.
 - The readings, the callouts and the results say what's happening in the game, and both charts show
-  the surfers.
+  the surfers. In characters they show every unbroken crest, except under a surfer's mark.
 - Following the advice catches a wave from anywhere, and a "good spot" is one where the next wave
   arrives unbroken and soon stands up.
 - Obeying "Good spot" and then "PADDLE!" misses at most 1 wave in 50, of any size, whether you react

@@ -25,6 +25,9 @@ pub const surfer_color = color(0xff3b30)
 pub const rival_color = color(0xe08cff)
 const crest_color = color(0x03122e)
 
+// What an unbroken crest is drawn with when there are no colors.
+const crest_symbol = '~'
+
 pub table color_for(side: Side) -> Color {
   :player => surfer_color
   :rival  => rival_color
@@ -84,7 +87,7 @@ fn draw(edit picture: Picture, heat: Heat, window: Window) {
       if crest.is_broken() {
         picture.paint(column, row, water.towards(white, ramp(0.0, 1.0, crest.height)))
       } else {
-        picture.paint(column, row, water.towards(crest_color, 0.7))
+        picture.paint_solid(column, row, water.towards(crest_color, 0.7), crest_symbol)
       }
     }
   }

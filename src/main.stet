@@ -26,7 +26,8 @@ const time_to_stop = 5s
 
 // Takes over the terminal, runs the view until it ends, and then puts the terminal back.
 fn run_on_screen(edit app: App) -> ui.Ending {
-  has_color = terminal.palette(:output) is not :plain | :no_color
+  // With only 16 colors, a wave in deep water would be the same blue as the sea.
+  has_color = terminal.palette(:output) is :ansi256 | :true_color
   options = ui.Options { uses_mouse: false }
   (ending, received) = terminal.full_screen(time_to_stop, screen => with ScreenIo = screen.io() {
     ui.run(edit app, options, (edit draft, edit provider) => with ui.View = edit provider {

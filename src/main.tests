@@ -196,7 +196,8 @@ test "any terminal gets pixels if it has 256 colors or more, and the same charac
   (term, colorterm, has_enough) = each(
     ("xterm", "truecolor", true),
     ("xterm-256color", "", true),
-    ("screen-256color", "", true),
+    ("tmux-256color", "", true),
+    ("screen-256color", "", false),  // Outside tmux, this is only ever sent 16 colors.
     ("screen", "", false),
     ("linux", "", false),
     ("vt100", "", false),
