@@ -7,6 +7,12 @@ pub fn with_scores(take competitor: Competitor, rides: [Size]) -> Competitor {
   competitor
 }
 
+// As if they had fallen on a wave that came before any that's in the sea.
+pub fn with_earlier_wipeout(take competitor: Competitor) -> Competitor {
+  last_ride = FinishedRide { ending: :wiped_out, score: 100 }
+  Competitor { ..competitor, waves: [-1] + competitor.waves, last_ride }
+}
+
 pub fn after_ride(
   take competitor: Competitor,
   ending: Ending,

@@ -1,6 +1,6 @@
 import random
 import ./coach { follow_advice }
-import ./competitor { after_ride, with_scores, with_surfer }
+import ./competitor { after_ride, with_earlier_wipeout, with_scores, with_surfer }
 import ./heat { Heat, advance_without_tactics, with_contest, with_player, with_ticks_left }
 import ./paddler { Arrow, Paddler }
 import ./ride { Ending, extra_pace, ride_about_to_cut_back }
@@ -34,6 +34,13 @@ pub fn with_cards(take heat: Heat, mine: [Size], rivals: [Size]) -> Heat {
 pub fn with_rival_finished(take heat: Heat, ending: Ending, score: Size) -> Heat {
   set_surfer(edit heat, after_ride(surfer(heat, :rival), ending, score, heat.sea))
   heat
+}
+
+// The club surfer joins a heat in which I'm riding, and it's as if I had wiped out before.
+pub fn against_rival_after_wipeout(take heat: Heat) -> Heat {
+  set_surfer(edit heat, with_earlier_wipeout(heat.player))
+  contest = Contest.new(:club, 0, heat.sea)
+  with_contest(heat, contest)
 }
 
 pub fn act(edit heat: Heat, side: Side, action: Action) {

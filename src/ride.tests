@@ -398,6 +398,12 @@ pub fn ride_about_to_cut_back(gap: Size, on: Wave, is_climbing: Bool) -> Ride {
   Ride { ..ride_stalling(x, 0.99), pace: 6.0, lift: 0.5, is_climbing, pitch }
 }
 
+// The same, but `gap` m behind the edge, and low on the face.
+pub fn ride_about_to_cut_back_behind(gap: Size, on: Wave) -> Ride {
+  ahead = ride_about_to_cut_back(0, on, is_climbing: false)
+  Ride { ..ride_stalling(ahead.x - F64(gap + 1), 0.99), pace: 6.0, lift: 0.3 }
+}
+
 test "a cutback within 5 m of the edge gives 1 m/s as the meter is made, and no more after that" {
   (gap, points, extra) = each((3, 88, 1.0), (5, 80, 1.0), (6, 76, 0.0))
   on = wave_with_edge()

@@ -1,9 +1,15 @@
 import random
 import ./app { Stage, play_until, with_heat }
 import ./competitor { Surfer }
-import ./contest { catch_wave, heat_with_crest_at, with_cards, with_rival_finished }
-import ./heat { Heat, current_ride, heat_about_to_cut_back, with_rides, with_ticks_left }
-import ./ride { Ending }
+import ./contest {
+  against_rival_after_wipeout, catch_wave, heat_with_crest_at, with_cards, with_rival_finished,
+}
+import ./heat {
+  Heat, current_ride, heat_about_to_cut_back, heat_with_ride, pump_for, with_ride, with_rides,
+  with_ticks_left,
+}
+import ./ride { Ending, ride_about_to_cut_back_behind }
+import ./wave { Wave }
 
 // A game on a terminal that isn't there.
 type Game { app: App, session: ui.Session, has_color: Bool = true }
@@ -127,6 +133,48 @@ test "a rebound's callout is shown whole, even at 50 by 14" {
   var game = Game { ..Game.new(each((50, 14), (80, 24))), app, has_color: false }
   game.app.tick()
   expect game.screen().contains(" Cutback +88, rebound ")
+}
+
+// Against the club surfer, after a wipeout, a cutback has just scored 2 m behind the edge and under
+// the falling lip. It's the first moment on a wave of reef 6 that `is_wanted`, given the strip.
+fn game_after_rebound_under_lip(is_wanted: fn(Wave, Int) -> Bool) -> Game {
+  var heat = against_rival_after_wipeout(heat_with_ride(6))
+  :riding(number, _) = copy heat.player.surfer else panic("a wave was caught")
+  pump_for(edit heat, 150)
+  loop {
+    var sea = copy heat.sea
+    sea.advance()
+    on = sea.wave(number)
+    ride = ride_about_to_cut_back_behind(2, on)
+    if not on.crest_at(ride.x).is_white_water() and is_wanted(on, wave.strip_at(ride.x)) {
+      var game = Game { ..Game.new(), app: with_heat(App.new(6), with_ride(heat, ride), :surfing) }
+      game.app.tick()
+      expect current_ride(game.app.heat)?.turns.last()?.points() == some(92)
+      return game
+    }
+
+    pump_for(edit heat, 1)
+  }
+}
+
+test "a rebound under a falling lip is called out, with the advice to bank the ride below it" {
+  var game = game_after_rebound_under_lip((on, strip) => on.strips[strip + 20].steepness() < 0.7)
+  screen = game.screen()
+  expect screen.contains(" Cutback +92, rebound ") and not screen.contains("CLOSING OUT!")
+  expect screen.lines()[23].trim() == "The lip is falling! Space keeps your points."
+
+  _ = game.type_in(" ")
+  expect game.app.heat.player.card.rides == [200 + 92]
+}
+
+test "a real closeout comes before the advice to bank a ride, and before a turn's callout" {
+  var game = game_after_rebound_under_lip((on, strip) => {
+    on.strips[strip - 30..min(strip + 31, wave.strip_count)].all(crest => crest.steepness() > 0.9)
+  })
+
+  screen = game.screen()
+  expect screen.contains(" CLOSING OUT! Press Space ") and not screen.contains("Cutback")
+  expect screen.lines()[23].trim() == "CLOSING OUT! Space to kick out and keep your points."
 }
 
 test "the results list every completed ride, and add up the best two" {
