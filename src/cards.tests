@@ -1,6 +1,9 @@
-import ./app { play_until, with_heat }
-import ./contest { contest_of, heat_with_rival_about_to_rebound, with_cards }
-import ./heat { Heat, current_ride, heat_about_to_cut_back }
+import random
+import ./app { ReefNumber, play_until, with_heat }
+import ./contest {
+  against_rival_after_wipeout, contest_of, heat_with_rival_about_to_rebound, with_cards,
+}
+import ./heat { Heat, current_ride, heat_about_to_cut_back, with_contest }
 
 pub fn has_all_instructions(screen: Str) -> Bool {
   instructions.all(line => screen.contains(line))
@@ -61,6 +64,26 @@ test "a closeout is called out, and then how the ride ended" {
 
   app.press_space()
   expect callout(app) == some("Kicked out")
+}
+
+test "in a zigzag after a wipeout, the callouts against a rival are just as they'd be alone" (
+  seed: ReefNumber,
+) {
+  set_time_limit(120s)
+  var app = App.new(seed), rng = random.new(seed)
+  play_until(edit app, now => now.heat.player.is_riding())
+  app = with_heat(app, against_rival_after_wipeout(app.heat), :surfing)
+  while current_ride(app.heat) is some(ride) {
+    expect callout(app) == callout(with_heat(app, with_contest(app.heat, none), :surfing))
+
+    if ride.lift < 0.3 { app.press(:up) }
+    if ride.lift > 0.7 { app.press(:down) }
+    if not ride.is_coming_round() and rng.chance(if ride.is_going_right { 0.02 } else { 0.3 }) {
+      app.press(if ride.is_going_right { :left } else { :right })
+    }
+
+    app.tick()
+  }
 }
 
 test "the results list the rides in order, however many there are" {

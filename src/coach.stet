@@ -50,6 +50,9 @@ pub fn advice(heat: Heat) -> Advice {
       and (contest.rival.waves.has(number)
         or (contest.holder is :rival and contest.called == some(number))))
 
+  // A rival can't make a wave close out, or hide that it is.
+  claim (result is :kick_out) == (advice_for(heat.player.surfer, heat.sea) is :kick_out)
+
   if heat.contest is some(contest) and heat.player.surfer is :paddling(_) {
     if heat.ticks_left == 0 { return :time_up }
     if contest.shuts_out(:player, heat.player, heat.sea) { return :rivals_wave }
