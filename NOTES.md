@@ -67,3 +67,4 @@ rebound, and is called out as one, but its 1 m/s waits until the board stops ris
   else. After the horn, it gives no advice about catching waves.
 - Against a rival, after a wipeout and until two rides have scored, the advice is to kick out as soon
   as the lip falls on a ride that has points. Otherwise the waves that are left could all be lost.
+  It's urgent, says "The lip is falling! Space keeps your points." and puts nothing over the picture.

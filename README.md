@@ -43,6 +43,9 @@ water is shallow, and yellow marks where the last wave broke. The bottom line gi
   rebound". That's ordinary pace, and wears off like any other. Climbing always costs pace, so if
   you're on the way up, it comes when you start to drop or reach the lip. No other turn rebounds.
 - **Get out in time.** A second in white water is a wipeout, which loses the ride's points.
+  "CLOSING OUT!" means that the wave is broken or about to fall for 30 m on both sides of you. That
+  warning takes the place of a turn's callout, and of the advice to bank a ride under a falling lip,
+  which you get against a rival after a wipeout.
 
 ## A heat against a rival
 On the title and the results, `v` steps through no rival, the novice, the club surfer and the pro.
@@ -102,7 +105,9 @@ printed are only tested. So are which wave is next, and its height and steepness
   every ride starts at 3 m/s with nothing left over.
 - **Advice.** On an unbroken face, it never asks for a reversal while the board has yet to come a
   meter back from the last one. Before the horn, it says that your next wave is the rival's exactly
-  when the rival has caught or called it. The rest of the advice is only tested.
+  when the rival has caught or called it. It warns of a closeout exactly when it would if you were
+  alone, and says that the lip is falling only where it is, on a ride that has points. The rest of
+  the advice is only tested, including what counts as a closeout.
 - **Endings.** You can't wipe out on an unbroken face, or complete a ride in white water. Anywhere
   but in white water, kicking out works. A ride completes by itself exactly when you're clear of the
   break, and are near the beach, out of pace or off the reef. Each tick goes by the water where you

@@ -12,7 +12,7 @@ fn follow(advice: Advice, edit heat: Heat) {
   if advice is :move_out { heat.press(:up) }
   if advice is :move_left { heat.press(:left) }
   if advice is :move_right { heat.press(:right) }
-  if advice is :kick_out { heat.kick_out() }
+  if advice is :kick_out | :bank_ride { heat.kick_out() }
 
   :riding(_, ride) = copy heat.player.surfer else return
   if advice is :cut_back | :turn_out {

@@ -23,6 +23,7 @@ pub table Advice | words: Str                                      | is_urgent: 
   turn_out       | "Turn again, away from the break!"              | true
   hang_on        | "White water! Get back to the open face."       | true
   kick_out       | "CLOSING OUT! Space to kick out and keep your points." | true
+  bank_ride      | "The lip is falling! Space keeps your points."  | true
   rest           | "The jet ski is taking you back to the lineup." | false
 }
 
@@ -53,12 +54,21 @@ pub fn advice(heat: Heat) -> Advice {
   // A rival can't make a wave close out, or hide that it is.
   claim (result is :kick_out) == (advice_for(heat.player.surfer, heat.sea) is :kick_out)
 
+  // The lip is said to be falling only where it is, on a ride that has points to keep.
+  claim if result is :bank_ride {
+    heat.player.surfer is :riding(number, ride)
+      and ride.score() > 0
+      and heat.sea.wave(number).crest_at(ride.x).is_broken()
+      and not heat.sea.wave(number).crest_at(ride.x).is_white_water()
+  }
+
   if heat.contest is some(contest) and heat.player.surfer is :paddling(_) {
     if heat.ticks_left == 0 { return :time_up }
     if contest.shuts_out(:player, heat.player, heat.sea) { return :rivals_wave }
   }
 
-  if should_play_safe(heat) { :kick_out } else { advice_for(heat.player.surfer, heat.sea) }
+  alone = advice_for(heat.player.surfer, heat.sea)
+  if alone is not :kick_out and should_play_safe(heat) { :bank_ride } else { alone }
 }
 
 // A rival may leave the player only waves that outrun them. So after a wipeout, and until two rides

@@ -13,7 +13,7 @@ pub fn follow_advice(edit heat: Heat) {
     :move_out => heat.press(:up)
     :move_left => heat.press(:left)
     :move_right => heat.press(:right)
-    :kick_out => heat.kick_out()
+    :kick_out | :bank_ride => heat.kick_out()
     :cut_back | :turn_out => if current_ride(heat) is some(ride) {
       heat.press(if ride.is_going_right { :left } else { :right })
     }
@@ -391,7 +391,8 @@ test "the advice is to play safe only against a rival, after a wipeout, until tw
     heat.advance()
   }
 
-  expect advice(heat) == :kick_out and heat.player.last_ride?.ending == some(:wiped_out)
-  expect advice(with_contest(heat, none)) != :kick_out
-  expect advice(with_player(heat, with_scores(heat.player, [5, 5]))) != :kick_out
+  expect advice(heat) == :bank_ride and advice(heat).is_urgent
+  expect heat.player.last_ride?.ending == some(:wiped_out)
+  expect advice(with_contest(heat, none)) is not :bank_ride | :kick_out
+  expect advice(with_player(heat, with_scores(heat.player, [5, 5]))) is not :bank_ride | :kick_out
 }
