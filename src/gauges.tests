@@ -2,7 +2,8 @@ import ./contest {
   act, catch_wave, contest_of, heat_with_crest_at, with_cards, with_rival_finished,
 }
 import ./heat {
-  current_ride, heat_with_ride, heat_with_wipeout, pump_for, with_rides, with_ticks_left,
+  current_ride, heat_with_ride, heat_with_wipeout, paddling_at, pump_for, with_rides,
+  with_ticks_left,
 }
 import ./reef
 
@@ -25,6 +26,20 @@ test "in the lineup, the gauges compare the depth with what the next wave needs"
   expect lines[1].contains("Depth 3.") and lines[1].contains("Next 1.3 m, breaks at depth 2.2 m")
   expect lines[1].ends_with("Speed ········")
   expect lines[2].contains("Too deep here")
+}
+
+test "on reef 91, the first wave is said to break outside me only if I sit where it will" {
+  var heat = Heat.new(91)
+  expect lines_for(heat)[1].starts_with(" Depth 3.3 m   Next 1.8 m, breaks at depth 2.9 m")
+  expect lines_for(heat)[2] == " Barely deep enough for this wave. Paddle out ↑."
+
+  var (x, y) = heat.position()
+  while heat.sea.depth(x, y) > 2.5 { y += 0.1 }
+  while heat.sea.wave(0).crest_at(x).y < y - 30.0 { heat.advance() }
+  heat = paddling_at(heat, x, y)
+  expect lines_for(heat)[1].starts_with(" Depth 2.5 m   Next 1.8 m")
+    and not heat.sea.wave(0).crest_at(x).is_broken()
+  expect lines_for(heat)[2] == " The next wave will break outside you. Paddle out ↑."
 }
 
 test "a ride's points are shown as they grow, and join the total when it's completed" {
