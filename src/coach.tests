@@ -165,6 +165,42 @@ test "at a good spot, the wave that comes is unbroken, and stands up within a sh
   }
 }
 
+// How steep a wave would get on the present tide, on its way from its crest to the paddler. The
+// seabed is straight between soundings, so the shallowest place is on a whole meter or at an end.
+fn steepest_on_the_way(next: Wave, paddler: Paddler, sea: Sea) -> F64 {
+  crest_y = next.crest_at(paddler.x).y
+  var depth = min(sea.depth(paddler.x, crest_y), sea.depth(paddler.x, paddler.y))
+  for y in 0..=235 {
+    if crest_y < F64(y) < paddler.y { depth = min(depth, sea.depth(paddler.x, F64(y))) }
+  }
+
+  steepness_in(depth, next.swell)
+}
+
+fn steepness_in(depth: F64, swell: F64) -> F64 { swell * (6.5 / depth).pow(0.25) / (0.78 * depth) }
+
+test "wherever I sit, what the advice says of the next wave is true of it" (
+  seed: Int,
+  column: Column,
+) {
+  set_time_limit(120s)
+  var sea = Sea.new(seed)
+  for _ in 0..30 {
+    for _ in 0..50 { sea.advance() }
+    for row in 20..=470 {
+      paddler = Paddler { x: F64(column), y: F64(row) / 2.0 }
+      next = sea.wave(sea.next_wave_at(paddler.x, paddler.y) else continue)
+      words = paddling_advice(paddler, sea).words
+      here = steepness_in(sea.depth(paddler.x, paddler.y), next.swell)
+      breaks_outside =
+        next.crest_at(paddler.x).is_broken() or steepest_on_the_way(next, paddler, sea) >= 1.0
+      if not words.contains("PADDLE!") { expect words.contains("break outside") == breaks_outside }
+      if words.contains("Barely deep enough") { expect 0.75 < here < 1.0 }
+      if words.contains("Too deep") { expect here < 0.72 }
+    }
+  }
+}
+
 test "on reef 146, a good spot and then PADDLE! catch the small wave after the first ride" {
   var heat = Heat.new(146), told = List<Advice>()
   play(edit heat, rides: 1, ticks_between_looks: 1)
