@@ -22,6 +22,7 @@ rebound, and is called out as one, but its 1 m/s waits until the board stops ris
 11. The same reef, rival and keys at the same ticks give the same heat.
 12. Each rebound gives its 1 m/s once, and only to the ride that made it.
 13. A reversal that doesn't score as a cutback gives no pace.
+14. What the advice says of a wave is true of it.
 
 ## Other rules
 - A completed ride is one that the surfer ends on their feet, by kicking out or by riding until the
@@ -41,6 +42,9 @@ rebound, and is called out as one, but its 1 m/s waits until the board stops ris
 - "PADDLE!" comes when the crest is within 12 m, or within eight times the wave's height if that's
   less. Over reefs 0 to 499, obeying "Good spot" and then "PADDLE!" misses at most 1 in 50 waves
   under 1.2 m, and 1 in 50 of the rest, at once or three times a second.
+- "The next wave will break outside you" is said only if it has broken in line with me, or if on the
+  present tide there's water shallow enough to break it between its crest and me, counting where I
+  sit. Any other advice to paddle out says "Barely deep enough for this wave. Paddle out ↑."
 - After any reversal, even one that can't score, the advice asks for no other until the meter is
   made, unless the wave has already broken where you are. It still warns of a closeout meanwhile.
 - Drag slows a board that's level or climbing, but never outweighs a drop, even in white water. There

@@ -140,7 +140,8 @@ printed are only tested. So are which wave is next, and its height and steepness
 - The readings, the callouts and the results say what's happening in the game, and both charts show
   the surfers. In characters they show every unbroken crest, except under a surfer's mark.
 - Following the advice catches a wave from anywhere, and a "good spot" is one where the next wave
-  arrives unbroken and soon stands up.
+  arrives unbroken and soon stands up. "Too deep", "Barely deep enough" and "will break outside you"
+  are true of that wave, on the present tide.
 - Obeying "Good spot" and then "PADDLE!" misses at most 1 wave in 50, of any size, whether you react
   at once or three times a second. Alone on reefs 0 to 499 it missed none, of over 270 waves under
   1.2 m and 2,650 bigger ones, as slow/misses.stet counts. From good spots elsewhere on a reef, it

@@ -9,7 +9,7 @@ const small_swell = 1.2
 // Does what the advice says, and turns at 30% and 70% of the face.
 fn follow(advice: Advice, edit heat: Heat) {
   if advice is :move_in | :paddle { heat.press(:down) }
-  if advice is :move_out { heat.press(:up) }
+  if advice is :move_out | :move_deeper { heat.press(:up) }
   if advice is :move_left { heat.press(:left) }
   if advice is :move_right { heat.press(:right) }
   if advice is :kick_out | :bank_ride { heat.kick_out() }

@@ -7,24 +7,25 @@ import ./ride { Ride }
 import ./sea { Sea }
 import ./wave { Wave }
 
-pub table Advice | words: Str                                      | is_urgent: Bool {
-  wait           | "Good spot. Wait for the wave to come close."   | false
-  lull           | "A lull. The next set isn't in sight yet."      | false
+pub table Advice | words: Str                                        | is_urgent: Bool {
+  wait           | "Good spot. Wait for the wave to come close."     | false
+  lull           | "A lull. The next set isn't in sight yet."        | false
   move_in        | "Too deep here for the next wave. Paddle in ↓, or let it pass." | false
   move_out       | "The next wave will break outside you. Paddle out ↑." | false
+  move_deeper    | "Barely deep enough for this wave. Paddle out ↑." | false
   move_left      | "Too deep on this side for the next wave. Paddle towards the peak ←." | false
   move_right     | "Too deep on this side for the next wave. Paddle towards the peak →." | false
-  paddle         | "PADDLE! Hold ↓"                                | true
-  rivals_wave    | "This wave is the rival's. Let it pass."        | false
-  time_up        | "Time's up. The rival is finishing its ride."   | false
+  paddle         | "PADDLE! Hold ↓"                                  | true
+  rivals_wave    | "This wave is the rival's. Let it pass."          | false
+  time_up        | "Time's up. The rival is finishing its ride."     | false
   pump           | "Pump for pace: ↑ when you're low on the face, ↓ when you're high." | false
-  race           | "The section ahead is about to fall. Race it!"  | true
-  cut_back       | "Too far ahead. Cut back towards the break."    | false
-  turn_out       | "Turn again, away from the break!"              | true
-  hang_on        | "White water! Get back to the open face."       | true
+  race           | "The section ahead is about to fall. Race it!"    | true
+  cut_back       | "Too far ahead. Cut back towards the break."      | false
+  turn_out       | "Turn again, away from the break!"                | true
+  hang_on        | "White water! Get back to the open face."         | true
   kick_out       | "CLOSING OUT! Space to kick out and keep your points." | true
-  bank_ride      | "The lip is falling! Space keeps your points."  | true
-  rest           | "The jet ski is taking you back to the lineup." | false
+  bank_ride      | "The lip is falling! Space keeps your points."    | true
+  rest           | "The jet ski is taking you back to the lineup."   | false
 }
 
 // It's time to paddle when the crest is this many meters away. A small wave stands up in shallow
@@ -107,23 +108,20 @@ fn paddling_advice(paddler: Paddler, sea: Sea) -> Advice {
 
   if depth > catching_depth + depth_lost_paddling { return :move_in }
   if paddler.y - crest.y < paddling_distance(next) { return :paddle }
-  if depth < next.breaking_depth() + depth_lost_paddling { return :move_out }
-  if has_shallows(next.breaking_depth(), sea, paddler.x, crest.y, paddler.y) {
-    :move_out
-  } else {
-    :wait
-  }
+  if has_shallows(next.breaking_depth(), sea, paddler.x, crest.y, paddler.y) { return :move_out }
+  if depth < next.breaking_depth() + depth_lost_paddling { :move_deeper } else { :wait }
 }
 
-// Whether the water is shallower than `depth` anywhere between these two places.
+// Whether the water is as shallow as `depth` at either of these places, or anywhere between them.
+// The seabed is straight from one row of soundings to the next, so those are all that need a look.
 fn has_shallows(depth: F64, sea: Sea, x: F64, from_y: F64, to_y: F64) -> Bool {
   var y = from_y
   while y < to_y {
-    if sea.depth(x, y) < depth { return true }
-    y += reef.spacing
+    if sea.depth(x, y) <= depth { return true }
+    y = ((y / reef.spacing).floor() + 1.0) * reef.spacing
   }
 
-  false
+  sea.depth(x, to_y) <= depth
 }
 
 fn riding_advice(ride: Ride, on: Wave, peak_x: F64) -> Advice {

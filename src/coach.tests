@@ -10,7 +10,7 @@ import ./heat {
 pub fn follow_advice(edit heat: Heat) {
   match advice(heat) {
     :move_in | :paddle => heat.press(:down)
-    :move_out => heat.press(:up)
+    :move_out | :move_deeper => heat.press(:up)
     :move_left => heat.press(:left)
     :move_right => heat.press(:right)
     :kick_out | :bank_ride => heat.kick_out()

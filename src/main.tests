@@ -125,7 +125,7 @@ fn make_move(edit heat: Heat, target: Int) -> Str {
     return "s"
   }
 
-  if lift < 0.3 or advice is :move_out {
+  if lift < 0.3 or advice is :move_out | :move_deeper {
     heat.press(:up)
     return "w"
   }

@@ -35,7 +35,7 @@ pub fn Tactics.choose(self, surfer: Surfer, sea: Sea) -> Action? {
   if surfer is :riding(_, ride) { return @on_wave(ride, advice) }
   match advice {
     :move_in | :paddle => :press(:down)
-    :move_out => :press(:up)
+    :move_out | :move_deeper => :press(:up)
     :move_left => :press(:left)
     :move_right => :press(:right)
     else => none
