@@ -1,8 +1,10 @@
 import random
 import ./coach { follow_advice }
-import ./competitor { with_scores, with_surfer }
+import ./competitor { after_ride, with_scores, with_surfer }
 import ./paddler { Paddler }
-import ./ride { Ride, extra_pace, ride_about_to_cut_back, ride_half_way_back, ride_stalling }
+import ./ride {
+  Ending, Ride, extra_pace, ride_about_to_cut_back, ride_half_way_back, ride_stalling,
+}
 import ./wave
 
 // Paddles for every wave that comes near, and back to the lineup after each, until one is caught.
@@ -65,6 +67,11 @@ pub fn heat_about_to_cut_back(gap: Size, is_climbing: Bool = false) -> Heat {
 
 pub fn with_rides(take heat: Heat, rides: [Size]) -> Heat {
   heat.player = with_scores(heat.player, rides)
+  heat
+}
+
+pub fn with_player_finished(take heat: Heat, ending: Ending, score: Size) -> Heat {
+  heat.player = after_ride(heat.player, ending, score, heat.sea)
   heat
 }
 

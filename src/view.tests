@@ -6,7 +6,7 @@ import ./contest {
 }
 import ./heat {
   Heat, current_ride, heat_about_to_cut_back, heat_with_ride, pump_for, with_ride, with_rides,
-  with_ticks_left,
+  with_player_finished, with_ticks_left,
 }
 import ./ride { Ending, ride_about_to_cut_back_behind }
 import ./wave { Wave }
@@ -303,6 +303,35 @@ test "the results wait for the rival's last ride, which can decide the heat" {
   expect screen.contains(verdict)
     and screen.contains("Club: 600 + ")
     and screen.contains("Next rival: pro")
+}
+
+test "my wipeout after the horn is on the results, beside the rival's last ride" {
+  var heat = with_cards(heat_with_crest_at(66.0, holder: :player), [636, 689], [600])
+  catch_wave(edit heat, :player)
+  heat = with_rival_finished(with_ticks_left(heat, 0), :kicked_out, 400)
+  app = with_heat(App.new(1, :club), with_player_finished(heat, :wiped_out, 551), :surfing)
+  var game = Game { ..Game.new(each((50, 14), (80, 24))), app }
+  game.app.tick()
+  screen = game.screen()
+  for line in [
+    "TIME  ·  Reef 1",
+    "You: 689 + 636 = 1325",
+    "Your last ride: wiped out, 551 lost",
+    "Its last ride: kicked out, 400",
+    "r this reef again    n another reef    q quit",
+  ] {
+    expect screen.contains(line)
+  }
+}
+
+test "alone, the results say how my last ride ended, however long ago, if I caught a wave" {
+  has_ridden = each(true, false)
+  var heat = with_ticks_left(Heat.new(2), 20 * 25), game = Game.new()
+  if has_ridden { heat = with_player_finished(heat, :kicked_out, 412) }
+  game.app = with_heat(game.app, heat, :surfing)
+  while game.app.stage is :surfing { game.app.tick() }
+  expect game.screen().contains("Your last ride: kicked out, 412") == has_ridden
+  expect game.screen().contains("last ride") == has_ridden
 }
 
 test "at 50 by 14 and above, the title keeps its keys and cuts off no words" {
