@@ -372,3 +372,35 @@ test "at 50 by 14, the results keep their keys and every ride, however the waves
   expect screen.contains("Next rival: novice (v to change)")
   expect screen.contains("r this reef again    n another reef    q quit")
 }
+
+test "at 50 by 14, the results give each surfer's last ride, however it ended and after any cards" {
+  set_time_limit(120s)
+  (ending, words) = each(
+    (Ending.kicked_out, "kicked out, 1234"),
+    (Ending.left_behind, "left behind, 1234"),
+    (Ending.rode_in, "rode it in, 1234"),
+    (Ending.wiped_out, "wiped out, 1234 lost"),
+  )
+  has_rival = each(false, true)
+  start = App.new(4294967295, if has_rival { :novice } else { none })
+  var game = Game.new((50, 14))
+
+  // These are the rides before the last, and the two share every wave of the heat.
+  for my_count in 0..=20 {
+    mine = List.filled_by(my_count, i => Size(1000 + i))
+    rivals = List.filled_by(if has_rival { 20 - my_count } else { 0 }, i => Size(2000 + i))
+    heat = if has_rival {
+      with_rival_finished(with_cards(start.heat, mine, rivals), ending, 1234)
+    } else {
+      with_rides(start.heat, mine)
+    }
+
+    game.app = with_heat(start, with_player_finished(heat, ending, 1234), :results)
+    screen = game.screen()
+    expect screen.contains("Your last ride: {words}")
+    expect screen.contains("Its last ride: {words}") == has_rival
+    expect screen.contains("TIME  ·  Reef 4294967295")
+    expect (mine + rivals).all(ride => screen.contains(" {ride}"))
+    expect screen.contains("r this reef again    n another reef    q quit")
+  }
+}
