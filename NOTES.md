@@ -56,6 +56,8 @@ rebound, and is called out as one, but its 1 m/s waits until the board stops ris
   no other harm. Lower foam passes under a paddler, but is still white water to a rider.
 - Waves are 1.1 to 2.1 m, in sets of three or four. The tide moves 0.4 m either side of its mean.
 - Each arm of a reef ends either in a channel, where the wave fades, or in a closeout.
+- The results say how each surfer's last ride ended, unless they caught no wave. If the results don't
+  fit on the screen, they lose a blank line.
 - After the results, `r` surfs the same reef again. There and on the title, `n` goes to the next
   reef, which after 4294967295 is 0. Both keep the choice of rival. Nothing is saved.
 - The current heat's totals are printed on the way out, with the name of that heat's rival. On the

@@ -2,8 +2,9 @@
 import extra/tui { Frame, Style }
 import ./app { App }
 import ./coach
+import ./competitor { Competitor }
 import ./contest { Contest }
-import ./gauges { ending_words, rival_ride_words, rival_title }
+import ./gauges { ending_words, ride_words, rival_title }
 import ./scoring { Scorecard }
 
 const card_style = Style { color: :rgb(235, 245, 250), background: :rgb(4, 20, 48) }
@@ -60,12 +61,14 @@ pub fn draw_card(edit frame: Frame, app: App) {
         "Next rival: {rival}",
         "r this reef again    n another reef    q quit",
       ]
-      mine = app.heat.player.card
-      lines = if app.heat.contest is some(contest) {
-        contest_results(mine, contest)
+      player = app.heat.player
+      var lines = if app.heat.contest is some(contest) {
+        contest_results(player, contest)
       } else {
-        results(mine)
+        results(player.card) + last_ride_lines("Your", player)
       }
+
+      if not fits(lines + keys, frame) { lines.retain(line => not line.is_empty()) }
 
       card(edit frame, "TIME  ·  Reef {app.reef_number}", lines + keys)
     }
@@ -104,18 +107,24 @@ fn results(scores: Scorecard) -> List<Text> {
   heading + ride_lines(scores) + ["", "Best two: {best_two(scores)}"]
 }
 
-fn contest_results(mine: Scorecard, contest: Contest) -> List<Text> {
-  rivals = contest.rival.card
-  var lines: List<Text> = [verdict(mine, rivals), ""]
-  for (name, scores) in [("You", mine), (rival_title(contest.tactics.skill), rivals)] {
-    lines.push("{name}: {best_two(scores)}")
-    if scores.rides.is_empty() { lines.push("  no completed rides") }
-    lines += ride_lines(scores)
+fn contest_results(player: Competitor, contest: Contest) -> List<Text> {
+  var lines: List<Text> = [verdict(player.card, contest.rival.card), ""]
+  for (name, whose, surfer) in [
+    ("You", "Your", player),
+    (rival_title(contest.tactics.skill), "Its", contest.rival),
+  ] {
+    lines.push("{name}: {best_two(surfer.card)}")
+    if surfer.card.rides.is_empty() { lines.push("  no completed rides") }
+    lines += ride_lines(surfer.card) + last_ride_lines(whose, surfer)
   }
 
-  // The results come up at once, so this is the only sight of a ride that ends after the horn.
-  if contest.rival.last_ride is some(ride) { lines.push("Its last ride: {rival_ride_words(ride)}") }
   lines
+}
+
+// The results come up at once, so this is the only sight of a ride that ends after the horn.
+fn last_ride_lines(whose: Str, surfer: Competitor) -> List<Text> {
+  ride = surfer.last_ride else return []
+  ["{whose} last ride: {ride_words(ride)}"]
 }
 
 fn verdict(mine: Scorecard, rivals: Scorecard) -> Text {

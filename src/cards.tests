@@ -102,7 +102,7 @@ test "the results list the rides in order, however many there are" {
 
 test "the results against a rival give both cards, and say if it's a draw" {
   heat = with_cards(Heat.new(2, :pro), [400, 5, 600], [600, 400])
-  expect contest_results(heat.player.card, contest_of(heat)) == [
+  expect contest_results(heat.player, contest_of(heat)) == [
     "It's a draw.",
     "",
     "You: 600 + 400 = 1000",

@@ -39,8 +39,8 @@ pub table rival_title(skill: Skill) -> Str {
   :pro    => "Pro"
 }
 
-// How one of the rival's rides ended, with its points.
-pub fn rival_ride_words(ride: FinishedRide) -> Text {
+// How a ride ended, with its points.
+pub fn ride_words(ride: FinishedRide) -> Text {
   match ride.ending {
     :kicked_out => "kicked out, {ride.score}"
     :left_behind => "left behind, {ride.score}"
@@ -89,9 +89,7 @@ fn draw_contest(edit frame: Frame, contest: Contest, mine: Scorecard) {
   frame.append("{standing(mine, contest.rival.card)}   ", value_style)
   frame.append("{rival_title(contest.tactics.skill)} ", label_style)
   frame.append("{contest.rival.card.total()}", value_style)
-  if contest.rival.last_ride is some(ride) {
-    frame.append(" (last: {rival_ride_words(ride)})", Style {})
-  }
+  if contest.rival.last_ride is some(ride) { frame.append(" (last: {ride_words(ride)})", Style {}) }
 }
 
 fn standing(mine: Scorecard, rivals: Scorecard) -> Text {
