@@ -1,16 +1,12 @@
 # Notes
 
-## Open question
-Should a rebound that's made while climbing give its pace at once? That climb would then gain pace,
-against rule 4, and the ticket's cases are all made while dropping. So rule 4 is kept: it's still a
-rebound, and is called out as one, but its 1 m/s waits until the board stops rising.
-
 ## Rules that must always hold
 1. A wave breaks where it's too tall for the water beneath it, counting the tide, and nowhere else.
 2. Waves slow and steepen as the water gets shallower.
 3. I can learn the line: the same wave on the same tide breaks in the same place.
 4. Dropping down the face gives me pace, and climbing it costs me pace.
-5. A turn nearer the breaking edge never scores less than the same turn further away.
+5. A turn nearer the breaking edge never scores less than the same turn further away. A top turn
+   and one off the lip are different turns.
 6. My total is the sum of my two highest completed rides, so nothing I try later can lower it.
 7. Every reef that I'm given can be surfed by following the advice. Against any rival, that still
    gets me two scoring rides.
