@@ -135,7 +135,7 @@ printed are only tested. So are which wave is next, and its height and steepness
   to 99 and on both arms of a sample. An unfair reef could still exist.
 - Over reefs 0 to 99 that player beats the novice at least 80 times, the club surfer 30 to 70 times
   and the pro at most 20. The player turns at 30% and 70% of the face, and reacts either at once or
-  three times a second. One who turns tighter than that wins more.
+  three times a second.
 - The same reef, rival and keys at the same ticks give the same heat.
 - The readings, the callouts and the results say what's happening in the game, and both charts show
   the surfers. In characters they show every unbroken crest, except under a surfer's mark.
