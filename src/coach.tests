@@ -1,9 +1,13 @@
-import ./competitor { Competitor, with_scores, with_surfer }
-import ./contest { act, catch_wave, heat_with_crest_at, put }
+import ./competitor {
+  Competitor, with_earlier_rides, with_earlier_wipeout, with_scores, with_surfer,
+}
+import ./contest { Contest, act, catch_wave, heat_with_crest_at, put }
+import ./ride { ride_about_to_cut_back_behind }
+import ./sea { sea_starting_with }
 import ./tactics { Skill, Tactics }
 import ./heat {
   current_ride, heat_with_ride, meters_back, paddling_at, pump_for, with_contest, with_player,
-  with_ticks_left,
+  with_ride, with_ticks_left,
 }
 
 // Does what the advice says, and nothing cleverer.
@@ -216,6 +220,22 @@ test "on reef 146, a good spot and then PADDLE! catch the small wave after the f
 
   told.dedup()
   expect told == [:move_in, :wait, :paddle] and heat.player.waves.has(number)
+}
+
+test "at a good spot, PADDLE! comes at 10 m for a wave of 1.25 m, and at 12 m for one of 2 m" {
+  (swell, meters) = each((1.25, 10.0), (2.0, 12.0))
+  var sea = sea_starting_with(swell, seed: 6)
+  (x, _) = sea.seabed.peak
+  sea.advance()
+
+  // The wave rolls in until the good spots are that far ahead of it.
+  while sea.depth(x, sea.wave(0).crest_at(x).y + meters) > sea.wave(0).breaking_depth() + 0.8 {
+    sea.advance()
+  }
+
+  y = sea.wave(0).crest_at(x).y + meters
+  expect paddling_advice(Paddler { x, y: y + 0.1 }, sea) == :wait
+  expect paddling_advice(Paddler { x, y: y - 0.1 }, sea) == :paddle
 }
 
 // A surfer who was told that they're in a good spot for the wave with this number.
@@ -431,4 +451,25 @@ test "the advice is to play safe only against a rival, after a wipeout, until tw
   expect heat.player.last_ride?.ending == some(:wiped_out)
   expect advice(with_contest(heat, none)) is not :bank_ride | :kick_out
   expect advice(with_player(heat, with_scores(heat.player, [5, 5]))) is not :bank_ride | :kick_out
+}
+
+test "low under a falling lip, a ride of 0 doesn't end the advice to bank, and a ride of 1 does" {
+  cases: List<(Bool, List<Size>, Bool)> = [
+    (true, [400, 0], true),
+    (true, [400, 1], false),
+    (false, [400, 0], false),
+    (false, [], false),
+  ]
+  (has_wiped_out, rides, is_advised) = each(cases)
+  var heat = heat_with_ride(6)
+  :riding(number, _) = copy heat.player.surfer else panic("a wave was caught")
+  pump_for(edit heat, 150)
+  heat = with_ride(heat, ride_about_to_cut_back_behind(0, heat.sea.wave(number)))
+  heat = with_contest(heat, Contest.new(:club, 6, heat.sea))
+  if has_wiped_out { heat = with_player(heat, with_earlier_wipeout(heat.player)) }
+  heat = with_player(heat, with_earlier_rides(heat.player, rides))
+
+  crest = heat.sea.wave(number).crest_at(heat.position().0)
+  expect crest.is_broken() and not crest.is_white_water() and advice(heat) is not :kick_out
+  expect (advice(heat).words == "The lip is falling! Space keeps your points.") == is_advised
 }

@@ -64,6 +64,15 @@ test "the clock rounds up, so that it reads 0:00 only at the horn" {
   expect lines_for(with_ticks_left(Heat.new(2), ticks))[0].starts_with(shown)
 }
 
+test "the clock is black on yellow from 0:30, and not at 0:31" {
+  (ticks, shown, is_urgent) = each((751, "0:31", false), (750, "0:30", true), (0, "0:00", true))
+  var frame = Frame.new((80, 3))
+  draw(edit frame, with_ticks_left(Heat.new(2), ticks))
+  clock = copy frame.runs()[0][0]
+  expect clock.text.contains(shown)
+  expect (clock.style.color is :black and clock.style.background is :yellow) == is_urgent
+}
+
 // The number that follows `label` on a line.
 fn number_after(label: Str, line: Str) -> F64 {
   line.cut_text(label).1?.words().first()?.to_float() else panic("there's no {label} in {line}")

@@ -38,6 +38,14 @@ test "Ctrl-C isn't a success" {
   expect main() == 130
 }
 
+test "Ctrl-C in a heat prints both totals" {
+  run_as_written()
+  Env.arguments = ["6", "--rival", "pro"]
+  Stdin.after(1s, " ")
+  Stdin.after(2s, "\x03")
+  expect main() == 130 and Stdout.out.ends_with("Reef 6: 0 points, pro 0\n")
+}
+
 test "the terminal is put back after SIGTERM" {
   run_as_written()  // If the signal were lost, the program would rightly keep running.
   Signals.after(1s, :term)

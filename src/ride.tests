@@ -280,7 +280,14 @@ fn ride_worth_200(x: F64 = 110.0) -> Ride {
   Ride { ..riding_at(x, 0.9, false), pace: 6.0, turns, seconds_since_turn: 5.0 }
 }
 
-// That ride, after a press of ←, once the board has come half a meter back.
+// That ride, with two cutbacks more.
+pub fn ride_worth_368(x: F64) -> Ride {
+  var ride = ride_worth_200(x)
+  ride.turns += List.filled(2, ScoredTurn { turn: :cutback, gap: 4 })
+  ride
+}
+
+// The ride of 200 points, after a press of ←, once the board has come half a meter back.
 pub fn ride_half_way_back() -> Ride {
   var ride = ride_worth_200()
   ride.steer(:left, wave_with_edge())

@@ -4,6 +4,11 @@ fn sea_after(seed: Int, seconds: Int) -> Sea {
   sea
 }
 
+// A sea whose first wave will have this swell.
+pub fn sea_starting_with(swell: F64, seed: Int) -> Sea {
+  Sea { ..Sea.new(seed), rest_of_set: [swell] }
+}
+
 // Where a wave breaks all along the reef, if it comes `ticks` into the session.
 fn line_of(swell: F64, seed: Int, ticks: Int) -> List<F64?> {
   var sea = Sea { ..Sea.new(seed), ticks, rest_of_set: [swell] }

@@ -2,13 +2,15 @@ import random
 import ./app { Stage, play_until, with_heat }
 import ./competitor { Surfer }
 import ./contest {
-  against_rival_after_wipeout, catch_wave, heat_with_crest_at, with_cards, with_rival_finished,
+  against_rival_after_wipeout, catch_wave, contest_of, heat_with_crest_at, with_cards,
+  with_rival_finished,
 }
 import ./heat {
   Heat, current_ride, heat_about_to_cut_back, heat_with_ride, pump_for, with_ride, with_rides,
   with_player_finished, with_ticks_left,
 }
-import ./ride { Ending, ride_about_to_cut_back_behind }
+import ./ride { Ending, ride_about_to_cut_back_behind, ride_worth_368 }
+import ./tactics { Skill }
 import ./wave { Wave }
 
 // A game on a terminal that isn't there.
@@ -119,6 +121,56 @@ test "the title gives the keys, and a pause shows the whole reef" {
   expect game.screen().contains("Space start")
   expect not game.type_in(" ").contains("Space start")
   expect game.type_in("p").contains("Reef 2, paused")
+}
+
+// Whether these words are laid over the picture, on a screen of 24 rows with no rival.
+fn is_over_picture(words: Str, screen: Str) -> Bool {
+  screen.lines()[1..22].any(line => line.contains(words))
+}
+
+// README.md gives this as its example.
+test "on reef 6, I wait, paddle and stand up, and the wave leaves me with no points" {
+  set_time_limit(120s)
+  var game = Game { ..Game.new(), app: App.new(6) }
+  _ = game.type_in(" ")
+  while game.screen().lines()[23] == " Good spot. Wait for the wave to come close." {
+    game.app.tick()
+  }
+
+  expect game.screen().starts_with(" 3:52 ") and game.screen().lines()[23] == " PADDLE! Hold ↓"
+
+  while not game.app.heat.player.is_riding() {
+    game.session.send_keys("\x1b[B")
+    game.wait(1)
+  }
+
+  while game.app.heat.player.is_riding() { game.app.tick() }
+
+  var screens = List<Text>()
+  while game.app.heat.player.surfer is :towed(_) {
+    screens.push(game.screen())
+    game.app.tick()
+  }
+
+  expect screens.size == 5 * 25 and game.app.heat.player.surfer is :paddling(_)
+  for tick, screen in screens {
+    expect screen.lines()[22] == " The wave left you: 0 points on the card."
+    expect is_over_picture("The wave left you", screen) == (tick < 2 * 25)
+  }
+}
+
+test "a ride that nears the beach ends with its points below the picture, and a callout over it" {
+  var heat = heat_with_ride(2)
+
+  // The surfer is held in the channel, where the wave doesn't break.
+  while heat.player.is_riding() {
+    heat = with_ride(heat, ride_worth_368(295.0))
+    heat.advance()
+  }
+
+  var game = Game { ..Game.new(), app: with_heat(App.new(2), heat, :surfing) }
+  expect game.screen().lines()[22] == " Rode it all the way in: 368 points on the card."
+  expect is_over_picture(" Rode it all the way in ", game.screen())
 }
 
 test "a turn's points are called out" {
@@ -278,6 +330,23 @@ test "the title names the rival, v steps through them, n keeps it, and the heat 
   expect game.type_in(" ").lines()[1] == " Priority rival   Level   Pro 0"
 }
 
+test "on reef 7, if I only watch, each rival has its rides and wins, and I have no last ride" {
+  (skill, rides, verdict) = each(
+    (Skill.novice, "[407, 536, 530, 479, 408, 330]", "The rival wins by 1066 to 0."),
+    (Skill.club, "[793, 868, 784, 710, 749, 673, 643]", "The rival wins by 1661 to 0."),
+    (Skill.pro, "[942, 923, 903, 934, 817, 822]", "The rival wins by 1876 to 0."),
+  )
+  var game = Game { ..Game.new(), app: App.new(7, skill) }
+  _ = game.type_in(" ")
+  while game.app.stage is :surfing { game.app.tick() }
+  expect "{contest_of(game.app.heat).rival.card.rides}" == rides
+
+  screen = game.screen()
+  expect screen.contains(verdict) and screen.contains("no completed rides")
+  expect not screen.contains("Your last ride")
+  if skill is :club { expect screen.contains("Its last ride: rode it in, 643") }
+}
+
 test "the results wait for the rival's last ride, which can decide the heat" {
   (ending, score, verdict, last_ride) = each(
     (Ending.kicked_out, 451, "The rival wins by 1051 to 1050.", "kicked out, 451"),
@@ -403,4 +472,19 @@ test "at 50 by 14, the results give each surfer's last ride, however it ended an
     expect (mine + rivals).all(ride => screen.contains(" {ride}"))
     expect screen.contains("r this reef again    n another reef    q quit")
   }
+}
+
+test "with nine rides each, the results lose the blank line under the verdict at 14 rows, not 15" {
+  (rows, under_verdict) = each((15, ""), (14, "You: 900 + 100 = 1000"))
+  var heat = with_cards(Heat.new(2, :club), List.filled(8, 100), List.filled(8, 100))
+  heat = with_rival_finished(with_player_finished(heat, :kicked_out, 900), :kicked_out, 800)
+  var game = Game { ..Game.new((50, rows)), app: with_heat(App.new(2, :club), heat, :results) }
+  lines = game.screen().lines().map(line => "{line.replace("▀", "").trim()}")
+  expect lines[..4] == ["TIME  ·  Reef 2", "", "You win by 1000 to 900.", under_verdict]
+  expect lines[rows - 4..] == [
+    "Its last ride: kicked out, 800",
+    "",
+    "Next rival: club (v to change)",
+    "r this reef again    n another reef    q quit",
+  ]
 }
