@@ -1,27 +1,11 @@
 // Counts the waves that are missed after "Good spot" and then "PADDLE!", by a player who follows
 // the advice alone on reefs 0 to 499. It fails if that's over 1 in 50, of small waves or of the
 // rest.
-import /src/coach { Advice }
+import /src/coach
+import /src/follower
 import /src/heat { Heat }
 
 const small_swell = 1.2
-
-// Does what the advice says, and turns at 30% and 70% of the face.
-fn follow(advice: Advice, edit heat: Heat) {
-  if advice is :move_in | :paddle { heat.press(:down) }
-  if advice is :move_out | :move_deeper { heat.press(:up) }
-  if advice is :move_left { heat.press(:left) }
-  if advice is :move_right { heat.press(:right) }
-  if advice is :kick_out | :bank_ride { heat.kick_out() }
-
-  :riding(_, ride) = copy heat.player.surfer else return
-  if advice is :cut_back | :turn_out {
-    heat.press(if ride.is_going_right { :left } else { :right })
-  }
-
-  if ride.lift < 0.3 { heat.press(:up) }
-  if ride.lift > 0.7 { heat.press(:down) }
-}
 
 data Attempt { swell: F64, is_caught: Bool }
 
@@ -38,7 +22,7 @@ fn attempts_on(seed: Int, ticks_between_looks: Int) -> List<Attempt> {
         }
       }
 
-      follow(advice, edit heat)
+      follower.follow(edit heat, advice)
     }
 
     heat.advance()

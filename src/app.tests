@@ -1,5 +1,5 @@
-import ./coach { follow_advice }
 import ./contest { contest_of }
+import ./follower { follow_advice }
 import ./heat { current_ride, heat_with_ride, with_ticks_left }
 
 // Starts or resumes the heat, and follows the advice.

@@ -3,6 +3,7 @@ import ./app { ReefNumber, play_until, with_heat }
 import ./contest {
   against_rival_after_wipeout, contest_of, heat_with_rival_about_to_rebound, with_cards,
 }
+import ./follower { pumping_arrow, reversing_arrow }
 import ./heat { Heat, current_ride, heat_about_to_cut_back, with_contest }
 
 pub fn has_all_instructions(screen: Str) -> Bool {
@@ -76,10 +77,9 @@ test "in a zigzag after a wipeout, the callouts against a rival are just as they
   while current_ride(app.heat) is some(ride) {
     expect callout(app) == callout(with_heat(app, with_contest(app.heat, none), :surfing))
 
-    if ride.lift < 0.3 { app.press(:up) }
-    if ride.lift > 0.7 { app.press(:down) }
+    if pumping_arrow(ride, :short) is some(arrow) { app.press(arrow) }
     if not ride.is_coming_round() and rng.chance(if ride.is_going_right { 0.02 } else { 0.3 }) {
-      app.press(if ride.is_going_right { :left } else { :right })
+      app.press(reversing_arrow(ride))
     }
 
     app.tick()

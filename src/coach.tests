@@ -2,52 +2,13 @@ import ./competitor {
   Competitor, with_earlier_rides, with_earlier_wipeout, with_scores, with_surfer,
 }
 import ./contest { Contest, act, catch_wave, heat_with_crest_at, put }
+import ./follower { follow_advice, keep_left_of_peak, play }
 import ./ride { ride_about_to_cut_back_behind }
 import ./sea { sea_starting_with }
 import ./tactics { Skill, Tactics }
 import ./heat {
   current_ride, heat_with_ride, meters_back, paddling_at, pump_for, with_contest, with_player,
   with_ride, with_ticks_left,
-}
-
-// Does what the advice says, and nothing cleverer.
-pub fn follow_advice(edit heat: Heat) {
-  match advice(heat) {
-    :move_in | :paddle => heat.press(:down)
-    :move_out | :move_deeper => heat.press(:up)
-    :move_left => heat.press(:left)
-    :move_right => heat.press(:right)
-    :kick_out | :bank_ride => heat.kick_out()
-    :cut_back | :turn_out => if current_ride(heat) is some(ride) {
-      heat.press(if ride.is_going_right { :left } else { :right })
-    }
-    :wait | :lull | :rivals_wave | :time_up | :pump | :race | :hang_on | :rest => {}
-  }
-
-  if current_ride(heat) is some(ride) {
-    if ride.lift < 0.3 { heat.press(:up) }
-    if ride.lift > 0.7 { heat.press(:down) }
-  }
-}
-
-// A player who looks at the screen three times a second, unless told otherwise.
-pub fn play(edit heat: Heat, rides: Size, goes_left: Bool = false, ticks_between_looks: Int = 8) {
-  while not heat.is_over() and heat.player.card.rides.size < rides {
-    follow_advice(edit heat)
-    if goes_left
-        and heat.player.surfer is :paddling(paddler)
-        and paddler.x > heat.sea.seabed.peak.0 {
-      heat.press(:left)
-    }
-
-    for _ in 0..ticks_between_looks {
-      was_riding = current_ride(heat) is not none
-      heat.advance()
-      if not was_riding and current_ride(heat) is some(ride) {
-        expect ride.is_going_right != goes_left
-      }
-    }
-  }
 }
 
 test "following the advice gets two good rides on either arm of any reef" (
@@ -439,9 +400,7 @@ test "the advice is to play safe only against a rival, after a wipeout, until tw
     expect not heat.is_over()
     if heat.ticks_left % 8 == 0 {
       follow_advice(edit heat)
-      if heat.player.surfer is :paddling(paddler) and paddler.x > heat.sea.seabed.peak.0 {
-        heat.press(:left)
-      }
+      keep_left_of_peak(edit heat)
     }
 
     heat.advance()

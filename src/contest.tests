@@ -1,6 +1,6 @@
 import random
-import ./coach { follow_advice }
 import ./competitor { after_ride, with_earlier_wipeout, with_scores, with_surfer }
+import ./follower { follow_advice, perform, pumping_arrow }
 import ./heat { Heat, advance_without_tactics, with_contest, with_player, with_ticks_left }
 import ./paddler { Arrow, Paddler }
 import ./ride { Ending, extra_pace, ride_about_to_cut_back }
@@ -44,15 +44,11 @@ pub fn against_rival_after_wipeout(take heat: Heat) -> Heat {
 }
 
 pub fn act(edit heat: Heat, side: Side, action: Action) {
-  match (side, action) {
-    (:player, :press(arrow)) => heat.press(arrow)
-    (:player, :kick_out) => heat.kick_out()
-    (:rival, _) => {
-      var contest = contest_of(heat)
-      contest.apply(action, heat.player, heat.sea)
-      heat = with_contest(heat, contest)
-    }
-  }
+  if side is :player { return perform(edit heat, action) }
+
+  var contest = contest_of(heat)
+  contest.apply(action, heat.player, heat.sea)
+  heat = with_contest(heat, contest)
 }
 
 fn wait(edit heat: Heat, ticks: Int) {
@@ -197,8 +193,7 @@ test "if both catch different waves on the same tick, the holder hands over prio
 fn wait_while_rival_rides(edit heat: Heat, is_done: fn(Heat) -> Bool) {
   while not is_done(heat) {
     :riding(_, ride) = surfer(heat, :rival).surfer else panic("the rival's ride ended early")
-    if ride.lift < 0.3 { act(edit heat, :rival, :press(:up)) }
-    if ride.lift > 0.7 { act(edit heat, :rival, :press(:down)) }
+    if pumping_arrow(ride, :short) is some(arrow) { act(edit heat, :rival, :press(arrow)) }
     wait(edit heat, 1)
   }
 }

@@ -1,6 +1,6 @@
 import random
-import ./coach { follow_advice }
 import ./competitor { after_ride, with_scores, with_surfer }
+import ./follower { follow_advice, pump, reversing_arrow }
 import ./paddler { Paddler }
 import ./ride {
   Ending, Ride, extra_pace, ride_about_to_cut_back, ride_half_way_back, ride_stalling,
@@ -34,11 +34,7 @@ pub fn current_ride(heat: Heat) -> Ride? {
 
 pub fn pump_for(edit heat: Heat, ticks: Int) {
   for _ in 0..ticks {
-    if current_ride(heat) is some(ride) {
-      if ride.lift < 0.2 { heat.press(:up) }
-      if ride.lift > 0.8 { heat.press(:down) }
-    }
-
+    pump(edit heat, :long)
     heat.advance()
   }
 }
@@ -220,8 +216,7 @@ fn trades_height_for_pace(edit heat: Heat) -> Bool {
 test "on every tick of an erratic ride, dropping gains pace and climbing costs it" (seed: Int) {
   var heat = heat_with_ride(), rng = random.new(seed)
   while current_ride(heat) is some(ride) {
-    if ride.lift < 0.2 { heat.press(:up) }
-    if ride.lift > 0.8 { heat.press(:down) }
+    pump(edit heat, :long)
     if rng.chance(0.04) {
       heat.press(rng.choice(Arrow.all) else panic("there are arrows"))
     }
@@ -234,9 +229,8 @@ test "on every tick of an erratic ride, dropping gains pace and climbing costs i
 // Drag used to outweigh the drop in the last tick before a bottom turn, and in white water.
 test "dropping gains pace all through a pumped ride, even one that ends in a closeout" {
   var heat = heat_with_ride(seed: 6), ticks = 0
-  while current_ride(heat) is some(ride) {
-    if ride.lift < 0.2 { heat.press(:up) }
-    if ride.lift > 0.8 { heat.press(:down) }
+  while heat.player.is_riding() {
+    pump(edit heat, :long)
     expect trades_height_for_pace(edit heat)
     ticks += 1
   }
@@ -259,10 +253,9 @@ fn expect_only_real_cutbacks(take heat: Heat, takeoff_x: F64, edit rng: random.R
   var path: List<F64> = [takeoff_x], could_score = false, gaps = List<Size>()
   :riding(number, _) = copy heat.player.surfer else return
   while current_ride(heat) is some(before) {
-    if before.lift < 0.3 { heat.press(:up) }
-    if before.lift > 0.7 { heat.press(:down) }
+    pump(edit heat, :short)
     if rng.chance(0.05) {
-      heat.press(if before.is_going_right { :left } else { :right })
+      heat.press(reversing_arrow(before))
       run = if before.is_going_right { before.x - path[0] } else { path[0] - before.x }
       is_in_foam = heat.sea.wave(number).crest_at(before.x).is_white_water()
       could_score = before.pace >= 3.5 and run >= 4.0 and not is_in_foam
@@ -306,11 +299,10 @@ fn zigzag(take heat: Heat, edit rng: random.Rng) -> Int {
   :riding(number, _) = copy heat.player.surfer else return 0
   var rebounds = 0, paid = 0, turned_at = heat.position().0
   while current_ride(heat) is some(ride) {
-    if rng.chance(0.25) and ride.lift < 0.25 { heat.press(:up) }
-    if rng.chance(0.25) and ride.lift > 0.75 { heat.press(:down) }
+    if rng.chance(0.25) { pump(edit heat, :medium) }
     gap = heat.sea.wave(number).gap_to_edge(wave.strip_at(ride.x)) else 99
     if gap <= 7 and (ride.x - turned_at).abs() >= 3.5 and rng.chance(0.2) {
-      heat.press(if ride.is_going_right { :left } else { :right })
+      heat.press(reversing_arrow(ride))
       turned_at = ride.x
     }
 

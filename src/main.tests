@@ -5,7 +5,9 @@ import unix { FakeTerminal }
 import extra/tui
 import ./app { play_until }
 import ./coach
+import ./competitor { Action }
 import ./contest { contest_of }
+import ./follower { actions_for, perform }
 import ./heat { Heat, current_ride }
 import ./timing { tick_time }
 
@@ -119,26 +121,24 @@ test "the line on the way out is for the heat that was surfed, whatever is chose
   expect parting_line(app) == "Reef 7: {mine} points, club {rivals}"
 }
 
-// Makes a move, and returns the key for it. A ride is pumped until it's worth `target`.
-fn make_move(edit heat: Heat, target: Int) -> Str {
-  if current_ride(heat) is some(ride) and ride.score() >= target {
-    heat.kick_out()
-    return " "
+table key_for(action: Action) -> Str {
+  :press(:up)    => "w"
+  :press(:down)  => "s"
+  :press(:left)  => "a"
+  :press(:right) => "d"
+  :kick_out      => " "
+}
+
+// Follows the advice, but kicks out of a ride that's worth `target`. Returns the keys for that.
+fn make_move(edit heat: Heat, target: Int) -> Text {
+  actions: List<Action> = if current_ride(heat) is some(ride) and ride.score() >= target {
+    [:kick_out]
+  } else {
+    actions_for(coach.advice(heat), heat.player.surfer)
   }
 
-  lift = current_ride(heat)?.lift else 0.5
-  advice = coach.advice(heat)
-  if lift > 0.7 or advice is :move_in | :paddle {
-    heat.press(:down)
-    return "s"
-  }
-
-  if lift < 0.3 or advice is :move_out | :move_deeper {
-    heat.press(:up)
-    return "w"
-  }
-
-  ""
+  for action in actions { perform(edit heat, action) }
+  actions.map(action => key_for(action)).join("")
 }
 
 test "the total of the best two rides is printed on the way out, without the ride under way" {
@@ -153,8 +153,8 @@ test "the total of the best two rides is printed on the way out, without the rid
   targets = [60, 1, 120, 999]
   while heat.player.card.rides.size < 3 or (current_ride(heat)?.score() else 0) < 60 {
     if heat.is_over() { panic("the heat ended first") }
-    key = make_move(edit heat, targets[heat.player.card.rides.size])
-    if key != "" { Stdin.after(now, key) }
+    keys = make_move(edit heat, targets[heat.player.card.rides.size])
+    if keys != "" { Stdin.after(now, keys) }
     for _ in 0..4 { heat.advance() }
     now += tick_time * 4
   }

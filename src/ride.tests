@@ -1,3 +1,4 @@
+import ./follower { pumping_arrow, reversing_arrow }
 import ./sea
 
 // A wave that has broken from x = 0 to `edge`, and stands steep on the rest. It's never advanced,
@@ -43,15 +44,10 @@ fn Ride.come_back(edit self, meters: F64, on: Wave) -> F64 {
   furthest
 }
 
-fn Ride.pump(edit self, on: Wave) {
-  if @lift < 0.2 { @steer(:up, on) }
-  if @lift > 0.8 { @steer(:down, on) }
-}
-
 // Rides for ten seconds, or to the end.
 fn run(edit ride: Ride, on: Wave, pumps: Bool) -> Ending? {
   for _ in 0..250 {
-    if pumps { ride.pump(on) }
+    if pumps and pumping_arrow(ride, :long) is some(arrow) { ride.steer(arrow, on) }
     if ride.advance(on) is some(ending) { return ending }
   }
 
@@ -383,7 +379,7 @@ pub fn extra_pace(before: Ride, after: Ride, on: Wave) -> F64 {
 
 // Reverses, and rides on to the last tick before the meter is made.
 fn Ride.reverse(edit self, on: Wave) {
-  @steer(if @is_going_right { :left } else { :right }, on)
+  @steer(reversing_arrow(self), on)
   loop {
     var next = copy self
     expect next.advance(on) is none

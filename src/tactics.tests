@@ -1,6 +1,6 @@
-import ./coach { play }
 import ./competitor { Competitor }
 import ./contest { contest_of }
+import ./follower { play }
 import ./heat { Heat }
 
 // Surfs with nobody else in the water, until two rides are on the card.
