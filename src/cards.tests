@@ -6,11 +6,6 @@ import ./contest {
 import ./follower { pumping_arrow, reversing_arrow }
 import ./heat { Heat, current_ride, heat_about_to_cut_back, with_contest }
 
-pub fn has_all_instructions(screen: Str) -> Bool {
-  instructions.all(line => screen.contains(line))
-    or brief_instructions.all(line => screen.contains(line))
-}
-
 test "the latest turn is called out with its own points, for a little over a second" {
   var app = App.new(2)
   play_until(edit app, now => current_ride(now.heat) is some(ride) and ride.turns.size >= 2)

@@ -3,17 +3,6 @@ import ./contest { contest_of }
 import ./heat { heat_with_ride, paddling_at, pump_for }
 import ./paddler
 
-pub fn count_pixels(picture: Picture, is_counted: fn(Color) -> Bool) -> Int {
-  var count = 0
-  for y in 0..picture.height {
-    for x in 0..picture.width {
-      if is_counted(picture.at(x, y)) { count += 1 }
-    }
-  }
-
-  count
-}
-
 test "the whole chart has deep water at the top, sand at the bottom and the surfer between" {
   var picture = Picture.new(80, 21)
   draw_whole(edit picture, Heat.new(1))

@@ -4,7 +4,7 @@ import ./competitor {
 import ./contest { Contest, act, catch_wave, heat_with_crest_at, put }
 import ./follower { follow_advice, keep_left_of_peak, play }
 import ./ride { ride_about_to_cut_back_behind }
-import ./sea { sea_starting_with }
+import ./sea { sea_after, sea_starting_with }
 import ./tactics { Skill, Tactics }
 import ./heat {
   current_ride, heat_with_ride, meters_back, paddling_at, pump_for, with_contest, with_player,
@@ -52,21 +52,15 @@ test "the advice is to wait only where the next wave can be caught" {
   expect paddling_advice(Paddler { x, y: 120.0 }, sea) == :move_out
 }
 
-fn sea_after(seed: Int, ticks: Int) -> Sea {
-  var sea = Sea.new(seed)
-  for _ in 0..ticks { sea.advance() }
-  sea
-}
-
 test "the open sea isn't called a good spot in the lull between sets" {
-  sea = sea_after(6, 775)
+  sea = sea_after(6, 31s)
   expect sea.next_wave_at(150.0, 10.0) is none
   expect paddling_advice(Paddler { x: 150.0, y: 10.0 }, sea) == :lull
 }
 
 // At high tide it's deep enough for a small wave, but that will have broken on the reef.
 test "the lagoon isn't called a good spot" {
-  expect paddling_advice(Paddler { x: 150.0, y: 169.0 }, sea_after(793, 1635)) == :move_out
+  expect paddling_advice(Paddler { x: 150.0, y: 169.0 }, sea_after(793, 65.4s)) == :move_out
 }
 
 // Follows the advice, three times a second, until a wave is caught or the heat is over.

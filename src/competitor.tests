@@ -1,34 +1,3 @@
-pub fn with_surfer(take competitor: Competitor, take surfer: Surfer) -> Competitor {
-  Competitor { ..competitor, surfer }
-}
-
-pub fn with_scores(take competitor: Competitor, rides: [Size]) -> Competitor {
-  for ride in rides { competitor.card.add(ride) }
-  competitor
-}
-
-// As if they had fallen on a wave that came before any that's in the sea.
-pub fn with_earlier_wipeout(take competitor: Competitor) -> Competitor {
-  last_ride = FinishedRide { ending: :wiped_out, score: 100 }
-  Competitor { ..competitor, waves: [-1] + competitor.waves, last_ride }
-}
-
-// As if they had completed these rides on waves that came before any that's in the sea.
-pub fn with_earlier_rides(take competitor: Competitor, rides: [Size]) -> Competitor {
-  waves = List.filled_by(rides.size, i => -2 - i) + competitor.waves
-  Competitor { ..with_scores(competitor, rides), waves }
-}
-
-pub fn after_ride(
-  take competitor: Competitor,
-  ending: Ending,
-  score: Size,
-  sea: Sea,
-) -> Competitor {
-  competitor.end_ride(ending, score, sea)
-  competitor
-}
-
 test "the rival starts, and is towed back, as far left of the peak as the player is right" {
   sea = Sea.new(each(0..5))
   (x, y) = Competitor.new(:player, sea).position(sea)

@@ -1,14 +1,3 @@
-fn sea_after(seed: Int, seconds: Int) -> Sea {
-  var sea = Sea.new(seed)
-  for _ in 0..seconds * ticks_per_second { sea.advance() }
-  sea
-}
-
-// A sea whose first wave will have this swell.
-pub fn sea_starting_with(swell: F64, seed: Int) -> Sea {
-  Sea { ..Sea.new(seed), rest_of_set: [swell] }
-}
-
 // Where a wave breaks all along the reef, if it comes `ticks` into the session.
 fn line_of(swell: F64, seed: Int, ticks: Int) -> List<F64?> {
   var sea = Sea { ..Sea.new(seed), ticks, rest_of_set: [swell] }
@@ -94,7 +83,7 @@ test "the same wave breaks on the same line when the tide comes round again" {
 }
 
 test "a wave breaks on the same line whatever waves come before and after it" {
-  var busy = sea_after(3, 10)
+  var busy = sea_after(3, 10s)
   var lone = Sea { ..busy, waves: Map() }
   for _ in 0..35 * ticks_per_second {
     busy.advance()
@@ -115,7 +104,7 @@ test "the line is further in at high tide than at low tide" {
 }
 
 test "waves keep their order, and are forgotten once they're up the beach" {
-  sea = sea_after(1, 130)
+  sea = sea_after(1, 130s)
   expect not sea.waves.has(0) and 3 < sea.waves.size < 12
   crests = sea.waves.map((_, each) => each.crest_at(150.0).y)
   for i in 1..crests.size { expect crests[i] < crests[i - 1] }
@@ -126,7 +115,7 @@ test "waves keep their order, and are forgotten once they're up the beach" {
 
 // A ride keeps only its wave's number, so the wave mustn't be forgotten under it.
 test "a wave is kept until the last of it is up the beach" {
-  var sea = sea_after(1, 1), last_seen = copy sea.wave(0)
+  var sea = sea_after(1, 1s), last_seen = copy sea.wave(0)
   while sea.waves.get(0) is some(first) {
     last_seen = copy first
     sea.advance()

@@ -3,13 +3,6 @@ fn ramp_reef() -> Reef {
   reef.shaped_reef((_, y) => min(10.0 - y / 20.0, reef.open_sea_depth))
 }
 
-// Rolls a wave in until it breaks at `x`.
-pub fn broken_at(x: F64, swell: F64, seabed: Reef, tide: F64 = 0.0) -> Wave {
-  var wave = Wave.new(swell)
-  while not wave.crest_at(x).is_broken() { wave.advance(seabed, tide) }
-  wave
-}
-
 fn break_y(swell: F64, tide: F64) -> F64 { broken_at(9.0, swell, ramp_reef(), tide).strips[9].y }
 
 test "a wave slows, grows and steepens all the way up a slope" {
