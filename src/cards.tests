@@ -1,7 +1,7 @@
 import random
 import ./app { ReefNumber, play_until, with_heat }
 import ./contest {
-  against_rival_after_wipeout, contest_of, heat_with_rival_about_to_rebound, with_cards,
+  against_rival_after_wipeout, contest_of, heat_with_rival_about_to_rebound, with_both_scores,
 }
 import ./follower { pumping_arrow, reversing_arrow }
 import ./heat { Heat, current_ride, heat_about_to_cut_back, with_contest }
@@ -96,7 +96,7 @@ test "the results list the rides in order, however many there are" {
 }
 
 test "the results against a rival give both cards, and say if it's a draw" {
-  heat = with_cards(Heat.new(2, :pro), [400, 5, 600], [600, 400])
+  heat = with_both_scores(Heat.new(2, :pro), [400, 5, 600], [600, 400])
   expect contest_results(heat.player, contest_of(heat)) == [
     "It's a draw.",
     "",

@@ -1,5 +1,5 @@
 import ./competitor {
-  Competitor, with_earlier_rides, with_earlier_wipeout, with_scores, with_surfer,
+  Competitor, with_earlier_rides, with_earlier_wipeout, competitor_with_scores, with_surfer,
 }
 import ./contest { Contest, act, catch_wave, heat_with_crest_at, put }
 import ./follower { follow_advice, keep_left_of_peak, play }
@@ -8,7 +8,7 @@ import ./sea { sea_after, sea_starting_with }
 import ./tactics { Skill, Tactics }
 import ./heat {
   current_ride, heat_with_ride, meters_back, paddling_at, pump_for, with_contest, with_player,
-  with_ride, with_ticks_left,
+  with_current_ride, with_ticks_left,
 }
 
 test "following the advice gets two good rides on either arm of any reef" (
@@ -403,7 +403,8 @@ test "the advice is to play safe only against a rival, after a wipeout, until tw
   expect advice(heat) == :bank_ride and advice(heat).is_urgent
   expect heat.player.last_ride?.ending == some(:wiped_out)
   expect advice(with_contest(heat, none)) is not :bank_ride | :kick_out
-  expect advice(with_player(heat, with_scores(heat.player, [5, 5]))) is not :bank_ride | :kick_out
+  expect advice(with_player(heat, competitor_with_scores(heat.player, [5, 5]))) is not :bank_ride
+    | :kick_out
 }
 
 test "low under a falling lip, a ride of 0 doesn't end the advice to bank, and a ride of 1 does" {
@@ -417,7 +418,7 @@ test "low under a falling lip, a ride of 0 doesn't end the advice to bank, and a
   var heat = heat_with_ride(6)
   :riding(number, _) = copy heat.player.surfer else panic("a wave was caught")
   pump_for(edit heat, 150)
-  heat = with_ride(heat, ride_about_to_cut_back_behind(0, heat.sea.wave(number)))
+  heat = with_current_ride(heat, ride_about_to_cut_back_behind(0, heat.sea.wave(number)))
   heat = with_contest(heat, Contest.new(:club, 6, heat.sea))
   if has_wiped_out { heat = with_player(heat, with_earlier_wipeout(heat.player)) }
   heat = with_player(heat, with_earlier_rides(heat.player, rides))

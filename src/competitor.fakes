@@ -2,7 +2,8 @@ pub fn with_surfer(take competitor: Competitor, take surfer: Surfer) -> Competit
   Competitor { ..competitor, surfer }
 }
 
-pub fn with_scores(take competitor: Competitor, rides: [Size]) -> Competitor {
+// Adds these scores to the card, and changes nothing else.
+pub fn competitor_with_scores(take competitor: Competitor, rides: [Size]) -> Competitor {
   for ride in rides { competitor.card.add(ride) }
   competitor
 }
@@ -16,10 +17,11 @@ pub fn with_earlier_wipeout(take competitor: Competitor) -> Competitor {
 // As if they had completed these rides on waves that came before any that's in the sea.
 pub fn with_earlier_rides(take competitor: Competitor, rides: [Size]) -> Competitor {
   waves = List.filled_by(rides.size, i => -2 - i) + competitor.waves
-  Competitor { ..with_scores(competitor, rides), waves }
+  Competitor { ..competitor_with_scores(competitor, rides), waves }
 }
 
-pub fn after_ride(
+// As if they had just ended a ride, so their tow begins.
+pub fn with_finished_ride(
   take competitor: Competitor,
   ending: Ending,
   score: Size,

@@ -1,11 +1,13 @@
-import ./competitor { after_ride, with_earlier_wipeout, with_scores, with_surfer }
+import ./competitor {
+  with_finished_ride, with_earlier_wipeout, competitor_with_scores, with_surfer,
+}
 import ./follower { perform, pumping_arrow }
 import ./heat { Heat, advance_without_tactics, with_contest, with_player }
 import ./paddler { Paddler }
 import ./ride { Ending, ride_about_to_cut_back }
 import ./wave { Crest }
 
-// In these tests the rival presses only the keys that the test does. On reef 1, wave 2 is steep
+// With these helpers the rival presses only the keys that the test does. On reef 1, wave 2 is steep
 // from y = 65 until it breaks at 82 beside the peak, and from 106 to 123 further along the arm.
 const test_wave = 2
 
@@ -24,14 +26,14 @@ fn set_surfer(edit heat: Heat, take competitor: Competitor) {
   }
 }
 
-pub fn with_cards(take heat: Heat, mine: [Size], rivals: [Size]) -> Heat {
-  set_surfer(edit heat, with_scores(surfer(heat, :player), mine))
-  set_surfer(edit heat, with_scores(surfer(heat, :rival), rivals))
+pub fn with_both_scores(take heat: Heat, mine: [Size], rivals: [Size]) -> Heat {
+  set_surfer(edit heat, competitor_with_scores(surfer(heat, :player), mine))
+  set_surfer(edit heat, competitor_with_scores(surfer(heat, :rival), rivals))
   heat
 }
 
 pub fn with_rival_finished(take heat: Heat, ending: Ending, score: Size) -> Heat {
-  set_surfer(edit heat, after_ride(surfer(heat, :rival), ending, score, heat.sea))
+  set_surfer(edit heat, with_finished_ride(surfer(heat, :rival), ending, score, heat.sea))
   heat
 }
 

@@ -159,7 +159,8 @@ test "after the horn, the heat waits for either's ride, and the other can't catc
   expect heat.is_over() and surfer(heat, rider).card.rides == [0]
 }
 
-// Keeps track of priority from the ticket's words, seeing only where the surfers are.
+// Keeps track of priority by the rules in README.md and NOTES.md, seeing only where the surfers
+// are. It shares no code with contest.stet, so that one slip can't change both.
 type Referee { holder: Side = :rival, called: Int? = none, riders: Map<Int, Side> = Map() }
 
 fn Referee.watch_for_call(edit self, heat: Heat) {

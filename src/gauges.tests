@@ -1,8 +1,8 @@
 import ./contest {
-  act, catch_wave, contest_of, heat_with_crest_at, with_cards, with_rival_finished,
+  act, catch_wave, contest_of, heat_with_crest_at, with_both_scores, with_rival_finished,
 }
 import ./heat {
-  current_ride, heat_with_ride, heat_with_wipeout, paddling_at, pump_for, with_rides,
+  current_ride, heat_with_ride, heat_with_wipeout, paddling_at, pump_for, with_player_scores,
   with_ticks_left,
 }
 import ./reef
@@ -56,7 +56,8 @@ test "a ride's points are shown as they grow, and join the total when it's compl
 }
 
 test "the total is shown with the two rides that make it" {
-  expect lines_for(with_rides(Heat.new(2), [70, 5, 300]))[0].contains("Total 370 = 300 + 70 ")
+  expect lines_for(with_player_scores(Heat.new(2), [70, 5, 300]))[0]
+    .contains("Total 370 = 300 + 70 ")
 }
 
 test "the clock rounds up, so that it reads 0:00 only at the horn" {
@@ -150,7 +151,7 @@ test "what's needed is shown for whoever is losing, and doesn't change during a 
     ([700, 350], "Rival needs 451"),
   ]
   (mine, shown) = each(cases)
-  var heat = with_cards(heat_with_crest_at(66.0, holder: :rival), mine, [600, 400])
+  var heat = with_both_scores(heat_with_crest_at(66.0, holder: :rival), mine, [600, 400])
   expect lines_for(heat)[1] == " Priority rival   {shown}   Club 1000"
 
   // I take one wave, and the rival then takes the next.
@@ -179,6 +180,6 @@ test "every ending of the rival's ride fits in 80 columns, with its points" {
     (Ending.rode_in, "2234 (last: rode it in, 1234)"),
     (Ending.wiped_out, "1000 (last: wiped out, 1234 lost)"),
   )
-  heat = with_cards(Heat.new(2, :novice), [2000, 2000], [1000])
+  heat = with_both_scores(Heat.new(2, :novice), [2000, 2000], [1000])
   expect lines_for(with_rival_finished(heat, ending, 1234))[1].ends_with("   Novice {shown}")
 }

@@ -1,4 +1,4 @@
-import ./competitor { after_ride, with_scores, with_surfer }
+import ./competitor { with_finished_ride, competitor_with_scores, with_surfer }
 import ./follower { pump }
 import ./paddler { Paddler }
 import ./ride { Ending, Ride, ride_about_to_cut_back }
@@ -35,19 +35,19 @@ pub fn paddling_at(take heat: Heat, x: F64, y: F64) -> Heat {
 }
 
 // Puts another ride in the place of the one that's under way.
-pub fn with_ride(take heat: Heat, take ride: Ride) -> Heat {
+pub fn with_current_ride(take heat: Heat, take ride: Ride) -> Heat {
   :riding(number, _) = copy heat.player.surfer else panic("no ride is under way")
   heat.player = with_surfer(heat.player, :riding(number, ride))
   heat
 }
 
-pub fn with_rides(take heat: Heat, rides: [Size]) -> Heat {
-  heat.player = with_scores(heat.player, rides)
+pub fn with_player_scores(take heat: Heat, rides: [Size]) -> Heat {
+  heat.player = competitor_with_scores(heat.player, rides)
   heat
 }
 
 pub fn with_player_finished(take heat: Heat, ending: Ending, score: Size) -> Heat {
-  heat.player = after_ride(heat.player, ending, score, heat.sea)
+  heat.player = with_finished_ride(heat.player, ending, score, heat.sea)
   heat
 }
 
@@ -77,7 +77,10 @@ pub fn heat_about_to_cut_back(gap: Size, is_climbing: Bool = false) -> Heat {
   var heat = heat_with_ride()
   pump_for(edit heat, 150)
   :riding(number, _) = copy heat.player.surfer else panic("the ride ended early")
-  with_ride(heat, ride_about_to_cut_back(gap, a_tick_later(heat.sea).wave(number), is_climbing))
+  with_current_ride(
+    heat,
+    ride_about_to_cut_back(gap, a_tick_later(heat.sea).wave(number), is_climbing),
+  )
 }
 
 // Pumps along a wave for a while, and then turns back into its white water until the ride is lost.

@@ -264,7 +264,7 @@ test "kicking out after a rebound keeps its points, and the next ride gets none 
 }
 
 test "kicking out before the meter is made leaves the ride without its cutback" {
-  var heat = with_ride(heat_with_ride(), ride_half_way_back())
+  var heat = with_current_ride(heat_with_ride(), ride_half_way_back())
   heat.kick_out()
   expect heat.player.card.rides == [200]
 }
@@ -273,7 +273,7 @@ test "a ride that ends keeps a cutback that was made on its last tick, and not o
   var heat = heat_with_ride()
   pump_for(edit heat, 150)
   (meters, is_made) = each((0.5, false), (0.99, true))
-  heat = with_ride(heat, ride_stalling(heat.position().0, meters))
+  heat = with_current_ride(heat, ride_stalling(heat.position().0, meters))
   heat.advance()
   expect heat.player.surfer is :towed(tow) and tow.ending is :left_behind
   expect heat.player.card.rides.size == 1 and (heat.player.card.total() > 200) == is_made

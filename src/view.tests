@@ -2,12 +2,12 @@ import random
 import ./app { Stage, play_until, with_heat }
 import ./competitor { Surfer }
 import ./contest {
-  against_rival_after_wipeout, catch_wave, contest_of, heat_with_crest_at, with_cards,
+  against_rival_after_wipeout, catch_wave, contest_of, heat_with_crest_at, with_both_scores,
   with_rival_finished,
 }
 import ./heat {
-  Heat, current_ride, heat_about_to_cut_back, heat_with_ride, pump_for, with_ride, with_rides,
-  with_player_finished, with_ticks_left,
+  Heat, current_ride, heat_about_to_cut_back, heat_with_ride, pump_for, with_current_ride,
+  with_player_scores, with_player_finished, with_ticks_left,
 }
 import ./ride { Ending, ride_about_to_cut_back_behind, ride_worth_368 }
 import ./tactics { Skill }
@@ -164,7 +164,7 @@ test "a ride that nears the beach ends with its points below the picture, and a 
 
   // The surfer is held in the channel, where the wave doesn't break.
   while heat.player.is_riding() {
-    heat = with_ride(heat, ride_worth_368(295.0))
+    heat = with_current_ride(heat, ride_worth_368(295.0))
     heat.advance()
   }
 
@@ -199,7 +199,11 @@ fn game_after_rebound_under_lip(is_wanted: fn(Wave, Int) -> Bool) -> Game {
     on = sea.wave(number)
     ride = ride_about_to_cut_back_behind(2, on)
     if not on.crest_at(ride.x).is_white_water() and is_wanted(on, wave.strip_at(ride.x)) {
-      var game = Game { ..Game.new(), app: with_heat(App.new(6), with_ride(heat, ride), :surfing) }
+      var game = Game {
+        ..Game.new(),
+        app: with_heat(App.new(6), with_current_ride(heat, ride), :surfing),
+      }
+
       game.app.tick()
       expect current_ride(game.app.heat)?.turns.last()?.points() == some(92)
       return game
@@ -353,7 +357,7 @@ test "the results wait for the rival's last ride, which can decide the heat" {
     (Ending.rode_in, 450, "You win on best ride, 700 to 600.", "rode it in, 450"),
     (Ending.wiped_out, 451, "You win by 1050 to 1000.", "wiped out, 451 lost"),
   )
-  var heat = with_cards(heat_with_crest_at(66.0, holder: :rival), [700, 350], [600, 400])
+  var heat = with_both_scores(heat_with_crest_at(66.0, holder: :rival), [700, 350], [600, 400])
   catch_wave(edit heat, :rival)
   var game = Game {
     ..Game.new(),
@@ -375,7 +379,7 @@ test "the results wait for the rival's last ride, which can decide the heat" {
 }
 
 test "my wipeout after the horn is on the results, beside the rival's last ride" {
-  var heat = with_cards(heat_with_crest_at(66.0, holder: :player), [636, 689], [600])
+  var heat = with_both_scores(heat_with_crest_at(66.0, holder: :player), [636, 689], [600])
   catch_wave(edit heat, :player)
   heat = with_rival_finished(with_ticks_left(heat, 0), :kicked_out, 400)
   app = with_heat(App.new(1, :club), with_player_finished(heat, :wiped_out, 551), :surfing)
@@ -424,9 +428,9 @@ test "at 50 by 14, the results keep their keys and every ride, however the waves
     List.filled_by(rivals_count else 0, i => Size(2000 + i)),
   )
   heat = if rivals_count is none {
-    with_rides(Heat.new(2), mine)
+    with_player_scores(Heat.new(2), mine)
   } else {
-    with_rival_finished(with_cards(Heat.new(2, :novice), mine, rivals), :wiped_out, 1234)
+    with_rival_finished(with_both_scores(Heat.new(2, :novice), mine, rivals), :wiped_out, 1234)
   }
 
   var game = Game {
@@ -459,9 +463,9 @@ test "at 50 by 14, the results give each surfer's last ride, however it ended an
     mine = List.filled_by(my_count, i => Size(1000 + i))
     rivals = List.filled_by(if has_rival { 20 - my_count } else { 0 }, i => Size(2000 + i))
     heat = if has_rival {
-      with_rival_finished(with_cards(start.heat, mine, rivals), ending, 1234)
+      with_rival_finished(with_both_scores(start.heat, mine, rivals), ending, 1234)
     } else {
-      with_rides(start.heat, mine)
+      with_player_scores(start.heat, mine)
     }
 
     game.app = with_heat(start, with_player_finished(heat, ending, 1234), :results)
@@ -476,7 +480,7 @@ test "at 50 by 14, the results give each surfer's last ride, however it ended an
 
 test "with nine rides each, the results lose the blank line under the verdict at 14 rows, not 15" {
   (rows, under_verdict) = each((15, ""), (14, "You: 900 + 100 = 1000"))
-  var heat = with_cards(Heat.new(2, :club), List.filled(8, 100), List.filled(8, 100))
+  var heat = with_both_scores(Heat.new(2, :club), List.filled(8, 100), List.filled(8, 100))
   heat = with_rival_finished(with_player_finished(heat, :kicked_out, 900), :kicked_out, 800)
   var game = Game { ..Game.new((50, rows)), app: with_heat(App.new(2, :club), heat, :results) }
   lines = game.screen().lines().map(line => "{line.replace("▀", "").trim()}")
