@@ -4,7 +4,7 @@ import ./app { App }
 import ./coach
 import ./competitor { Competitor }
 import ./contest { Contest }
-import ./gauges { ending_words, ride_words, rival_title }
+import ./gauges { last_ride_summary, rival_title, tow_headline }
 import ./scoring { Scorecard }
 
 const card_style = Style { color: :rgb(235, 245, 250), background: :rgb(4, 20, 48) }
@@ -92,7 +92,7 @@ pub fn draw_banner(edit frame: Frame, app: App, center: Int) {
 
 fn callout(app: App) -> Text? {
   if app.heat.player.surfer is :towed(tow) and not tow.is_moving() {
-    return "{ending_words(tow.ending)}"
+    return "{tow_headline(app.heat.player.ride_before_tow().ending)}"
   }
 
   :riding(_, ride) = app.heat.player.surfer else return none
@@ -124,7 +124,7 @@ fn contest_results(player: Competitor, contest: Contest) -> List<Text> {
 // The results come up at once, so this is the only sight of a ride that ends after the horn.
 fn last_ride_lines(whose: Str, surfer: Competitor) -> List<Text> {
   ride = surfer.last_ride else return []
-  ["{whose} last ride: {ride_words(ride)}"]
+  ["{whose} last ride: {last_ride_summary(ride)}"]
 }
 
 fn verdict(mine: Scorecard, rivals: Scorecard) -> Text {

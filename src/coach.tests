@@ -297,7 +297,7 @@ test "a closeout is called in time to kick out" {
     pump_for(edit heat, 1)
   }
 
-  expect heat.player.surfer is :towed(tow) and tow.ending is :wiped_out
+  expect heat.player.ride_before_tow().ending is :wiped_out
   expect warned_ticks >= 35
 }
 

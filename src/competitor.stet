@@ -18,7 +18,7 @@ const tow_seconds = 5.0
 const tow_seconds_after_wipeout = 9.0
 const tow_travel_seconds = 3.0
 
-pub data Tow { from: (F64, F64), ending: Ending, ride_score: Size, seconds_left: F64 }
+pub data Tow { from: (F64, F64), seconds_left: F64 }
 
 pub fn Tow.is_moving(self) -> Bool { @seconds_left < tow_travel_seconds }
 
@@ -35,6 +35,7 @@ pub type Competitor {
   pub readonly last_ride: FinishedRide? = none,
 }
   claim if @surfer is :riding(number, _) { @waves.has(number) }
+  claim if @surfer is :towed(_) { @last_ride is not none }
   // A wave goes on the list as it's caught, and is never taken off.
   claim every method {
     @waves
@@ -50,19 +51,20 @@ pub spec fn caught(before: Competitor, after: Competitor) -> Int? {
   }
 }
 
-// The rides on the card after the surfer goes from `before` to `after`. A ride is added when it
-// ends in anything but a wipeout, with the score that it ended on, and nothing else is.
-spec fn is_card_right(before: Competitor, after: Competitor) -> Bool {
+// The card and the last ride, after the surfer goes from `before` to `after`. A ride that ends
+// becomes the last ride, and goes on the card unless it was a wipeout. Nothing else changes either.
+spec fn is_record_right(before: Competitor, after: Competitor) -> Bool {
   if before.surfer is :riding(_, _) and after.surfer is not :riding(_, _) {
-    after.surfer is :towed(tow)
+    after.surfer is :towed(_)
+      and after.last_ride is some(ended)
       and after.card.rides
-        == if tow.ending is :wiped_out {
+        == if ended.ending is :wiped_out {
           before.card.rides
         } else {
-          before.card.rides + [tow.ride_score]
+          before.card.rides + [ended.score]
         }
   } else {
-    after.card.rides == before.card.rides
+    after.card.rides == before.card.rides and after.last_ride == before.last_ride
   }
 }
 
@@ -105,6 +107,13 @@ fn in_lineup(side: Side, sea: Sea) -> Paddler {
 
 pub fn Competitor.is_riding(self) -> Bool { @surfer is :riding(_, _) }
 
+// The ride that a surfer is being towed back from.
+pub fn Competitor.ride_before_tow(self) -> FinishedRide {
+  require @surfer is :towed(_)
+
+  @last_ride else panic("every tow follows a ride")
+}
+
 // The number of the next wave to reach a surfer who is in the water.
 pub fn Competitor.next_wave(self, sea: Sea) -> Int? {
   :paddling(paddler) = @surfer else return none
@@ -128,7 +137,7 @@ fn position_on(on: Wave, ride: Ride) -> (F64, F64) {
 }
 
 pub fn Competitor.press(edit self, arrow: Arrow, sea: Sea) {
-  claim is_card_right(old self, self)
+  claim is_record_right(old self, self)
 
   // A ride is steered on the wave that it caught, so that's the edge which its turns are scored by.
   claim if old @surfer is :riding(number, before) {
@@ -150,12 +159,15 @@ pub fn Competitor.press(edit self, arrow: Arrow, sea: Sea) {
 }
 
 pub fn Competitor.kick_out(edit self, sea: Sea) {
-  claim is_card_right(old self, self)
+  claim is_record_right(old self, self)
 
   // It always works on a wave, except in white water.
   claim if old @surfer is :riding(number, ride)
       and not sea.wave(number).crest_at(ride.x).is_white_water() {
-    @surfer is :towed(tow) and tow.ending is :kicked_out and tow.ride_score == worth(ride.turns)
+    @surfer is :towed(_)
+      and @last_ride is some(ended)
+      and ended.ending is :kicked_out
+      and ended.score == worth(ride.turns)
   } else {
     identical(self, old self)
   }
@@ -169,7 +181,7 @@ pub fn Competitor.kick_out(edit self, sea: Sea) {
 pub type Action = press(Arrow) | kick_out
 
 pub fn Competitor.act(edit self, action: Action, sea: Sea) {
-  claim is_card_right(old self, self)
+  claim is_record_right(old self, self)
 
   match action {
     :press(arrow) => @press(arrow, sea)
@@ -180,14 +192,16 @@ pub fn Competitor.act(edit self, action: Action, sea: Sea) {
 // Moves on by a tick, on a sea that has just done so. Without `may_catch`, a wave that they
 // would have caught passes under them.
 pub fn Competitor.advance(edit self, sea: Sea, may_catch: Bool) {
-  claim is_card_right(old self, self)
+  claim is_record_right(old self, self)
 
   // A ride stays on its wave, and is never cut short.
   claim if old @surfer is :riding(number, before) {
     (after, ending) = ridden(before, sea.wave(number))
     match @surfer {
       :riding(same, ride) => ending is none and same == number and identical(ride, after)
-      :towed(tow) => ending == some(tow.ending) and tow.ride_score == worth(after.turns)
+      :towed(_) => @last_ride is some(ended)
+        and ending == some(ended.ending)
+        and ended.score == worth(after.turns)
       :paddling(_) => false
     }
   }
@@ -246,9 +260,9 @@ fn paddle(edit paddler: Paddler, sea: Sea) -> Int? {
   if paddler.catches(sea.wave(number).crest_at(paddler.x)) { number } else { none }
 }
 
-fn Competitor.end_ride(edit self, ending: Ending, ride_score: Size, sea: Sea) {
-  if ending.is_completed { @card.add(ride_score) }
-  @last_ride = FinishedRide { ending, score: ride_score }
+fn Competitor.end_ride(edit self, ending: Ending, score: Size, sea: Sea) {
+  if ending.is_completed { @card.add(score) }
+  @last_ride = FinishedRide { ending, score }
   seconds_left = if ending.is_completed { tow_seconds } else { tow_seconds_after_wipeout }
-  @surfer = :towed(Tow { from: @position(sea), ending, ride_score, seconds_left })
+  @surfer = :towed(Tow { from: @position(sea), seconds_left })
 }

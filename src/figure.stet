@@ -1,7 +1,7 @@
 // The surfers, and the track that the player's board leaves on the face.
 import ./camera { Lens }
 import ./chart { color_for, symbol_for }
-import ./competitor { Competitor, Side, Tow }
+import ./competitor { Competitor, FinishedRide, Side, Tow }
 import ./heat { Heat }
 import ./paddler { Paddler }
 import ./picture { Color, Picture, color, pixel, white }
@@ -58,14 +58,15 @@ fn draw_surfer(edit picture: Picture, competitor: Competitor, sea: Sea, lens: Le
   (pose, faces_left) = match competitor.surfer {
     :paddling(paddler) => (paddling_pose(paddler, sea.ticks), paddler.facing is :left)
     :riding(_, ride) => (riding_pose(ride), ride.swing < 0.0)
-    :towed(tow) => (towed_pose(tow), tow.is_moving() and x > sea.seabed.peak.0)
+    :towed(tow) =>
+      (towed_pose(tow, competitor.ride_before_tow()), tow.is_moving() and x > sea.seabed.peak.0)
   }
 
   stamp(edit picture, pose, place(sea, lens, x, y), faces_left, competitor.side)
 }
 
-fn towed_pose(tow: Tow) -> [Str] {
-  if tow.is_moving() { on_jet_ski } else if tow.ending.is_completed { sitting } else { fallen }
+fn towed_pose(tow: Tow, ride: FinishedRide) -> [Str] {
+  if tow.is_moving() { on_jet_ski } else if ride.ending.is_completed { sitting } else { fallen }
 }
 
 fn paddling_pose(paddler: Paddler, ticks: Int) -> [Str] {

@@ -1,7 +1,7 @@
 // The lines of text around the picture: the score above it, and readings and advice below.
 import extra/tui { Frame, Style }
 import ./coach
-import ./competitor { FinishedRide, Tow }
+import ./competitor { FinishedRide }
 import ./contest { Contest }
 import ./curves { ramp }
 import ./heat { Heat }
@@ -26,7 +26,8 @@ const urgent_style = Style { color: :black, background: :yellow, bold: true }
 const bar_length = 8
 const pace_of_full_bar = 10.0
 
-pub table ending_words(ending: Ending) -> Str {
+// How the player's ride ended. During their tow, it's shown over the picture and below it.
+pub table tow_headline(ending: Ending) -> Str {
   :kicked_out  => "Kicked out"
   :left_behind => "The wave left you"
   :rode_in     => "Rode it all the way in"
@@ -39,8 +40,8 @@ pub table rival_title(skill: Skill) -> Str {
   :pro    => "Pro"
 }
 
-// How a ride ended, with its points.
-pub fn ride_words(ride: FinishedRide) -> Text {
+// What follows "last" on the screen: beside the rival's total, and for each surfer on the results.
+pub fn last_ride_summary(ride: FinishedRide) -> Text {
   match ride.ending {
     :kicked_out => "kicked out, {ride.score}"
     :left_behind => "left behind, {ride.score}"
@@ -57,7 +58,7 @@ pub fn draw(edit frame: Frame, heat: Heat) {
   match heat.player.surfer {
     :paddling(paddler) => paddling_readings(edit frame, paddler, heat.sea)
     :riding(number, ride) => riding_readings(edit frame, ride, heat.sea.wave(number))
-    :towed(tow) => tow_readings(edit frame, tow)
+    :towed(_) => tow_readings(edit frame, heat.player.ride_before_tow())
   }
 
   advice = coach.advice(heat)
@@ -89,7 +90,9 @@ fn draw_contest(edit frame: Frame, contest: Contest, mine: Scorecard) {
   frame.append("{standing(mine, contest.rival.card)}   ", value_style)
   frame.append("{rival_title(contest.tactics.skill)} ", label_style)
   frame.append("{contest.rival.card.total()}", value_style)
-  if contest.rival.last_ride is some(ride) { frame.append(" (last: {ride_words(ride)})", Style {}) }
+  if contest.rival.last_ride is some(ride) {
+    frame.append(" (last: {last_ride_summary(ride)})", Style {})
+  }
 }
 
 fn standing(mine: Scorecard, rivals: Scorecard) -> Text {
@@ -126,9 +129,9 @@ fn riding_readings(edit frame: Frame, ride: Ride, on: Wave) {
   }
 }
 
-fn tow_readings(edit frame: Frame, tow: Tow) {
-  outcome = if tow.ending.is_completed { "on the card" } else { "lost" }
-  frame.append("{ending_words(tow.ending)}: {tow.ride_score} points {outcome}.", value_style)
+fn tow_readings(edit frame: Frame, ride: FinishedRide) {
+  outcome = if ride.ending.is_completed { "on the card" } else { "lost" }
+  frame.append("{tow_headline(ride.ending)}: {ride.score} points {outcome}.", value_style)
 }
 
 fn reading(edit frame: Frame, label: Str, value: Str) {

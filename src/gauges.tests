@@ -118,9 +118,9 @@ test "the gap to the break is shown, with the side of it that the surfer is on" 
 
 test "a wipeout's points are shown as lost, and stay out of the total" {
   heat = heat_with_wipeout()
-  :towed(tow) = heat.player.surfer else panic("the ride is over")
-  expect tow.ride_score > 0 and lines_for(heat)[0].contains("Total 0 = 0 + 0")
-  expect lines_for(heat)[1] == " WIPEOUT: {tow.ride_score} points lost."
+  lost = heat.player.ride_before_tow()
+  expect lost.score > 0 and lines_for(heat)[0].contains("Total 0 = 0 + 0")
+  expect lines_for(heat)[1] == " WIPEOUT: {lost.score} points lost."
 }
 
 test "the balance bar drains in white water" {

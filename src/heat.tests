@@ -78,7 +78,8 @@ test "a wipeout loses the ride's points, and it's too late to kick out in white 
     pump_for(edit heat, 1)
   }
 
-  expect heat.player.surfer is :towed(tow) and tow.ending is :wiped_out and tow.ride_score > 0
+  lost = heat.player.ride_before_tow()
+  expect lost.ending is :wiped_out and lost.score > 0
   expect heat.player.card.rides.is_empty()
   expect 224 <= ticks_until_paddling(edit heat) <= 226
 }
@@ -151,7 +152,7 @@ test "dropping gains pace all through a pumped ride, even one that ends in a clo
     ticks += 1
   }
 
-  expect ticks > 250 and heat.player.surfer is :towed(tow) and tow.ending is :wiped_out
+  expect ticks > 250 and heat.player.ride_before_tow().ending is :wiped_out
 }
 
 fn cutback_gaps(ride: Ride) -> List<Size> {
@@ -275,7 +276,7 @@ test "a ride that ends keeps a cutback that was made on its last tick, and not o
   (meters, is_made) = each((0.5, false), (0.99, true))
   heat = with_current_ride(heat, ride_stalling(heat.position().0, meters))
   heat.advance()
-  expect heat.player.surfer is :towed(tow) and tow.ending is :left_behind
+  expect heat.player.ride_before_tow().ending is :left_behind
   expect heat.player.card.rides.size == 1 and (heat.player.card.total() > 200) == is_made
 }
 
