@@ -68,28 +68,20 @@ pub fn advice(heat: Heat) -> Advice {
     if contest.shuts_out(:player, heat.player, heat.sea) { return :rivals_wave }
   }
 
-  alone = advice_for(heat.player.surfer, heat.sea)
-  if alone is not :kick_out and should_play_safe(heat) { :bank_ride } else { alone }
+  advice_for(heat.player.surfer, heat.sea, plays_safe: should_play_safe(heat))
 }
 
 // A rival may leave the player only waves that outrun them. So after a wipeout, and until two rides
 // have scored, it's better to get out from under a falling lip than to race it.
 fn should_play_safe(heat: Heat) -> Bool {
-  :riding(number, ride) = heat.player.surfer else return false
-  card = heat.player.card
-  has_wiped_out = heat.player.waves.size - 1 > card.rides.size
-  if heat.contest is none or not has_wiped_out or card.second_best > 0 { return false }
-
-  ride.score() > 0
-    and heat.sea.wave(number).crest_at(ride.x).is_broken()
-    and ride.can_kick_out(heat.sea.wave(number))
+  heat.contest is not none and heat.player.has_wiped_out and heat.player.card.second_best == 0
 }
 
-// The advice for a surfer who has the sea to themselves.
-pub fn advice_for(surfer: Surfer, sea: Sea) -> Advice {
+// The advice for a surfer who is free to take any wave.
+pub fn advice_for(surfer: Surfer, sea: Sea, plays_safe: Bool = false) -> Advice {
   match surfer {
     :paddling(paddler) => paddling_advice(paddler, sea)
-    :riding(number, ride) => riding_advice(ride, sea.wave(number), sea.seabed.peak.0)
+    :riding(number, ride) => riding_advice(ride, sea.wave(number), sea.seabed.peak.0, plays_safe)
     :towed(_) => :rest
   }
 }
@@ -124,9 +116,10 @@ fn has_shallows(depth: F64, sea: Sea, x: F64, from_y: F64, to_y: F64) -> Bool {
   sea.depth(x, to_y) <= depth
 }
 
-fn riding_advice(ride: Ride, on: Wave, peak_x: F64) -> Advice {
+fn riding_advice(ride: Ride, on: Wave, peak_x: F64, plays_safe: Bool = false) -> Advice {
   if not ride.can_kick_out(on) { return :hang_on }
   if is_all_steeper(0.86, on, ride.x - 30.0, ride.x + 30.0) { return :kick_out }
+  if plays_safe and on.crest_at(ride.x).is_broken() and ride.score() > 0 { return :bank_ride }
 
   gap = on.gap_to_edge(wave.strip_at(ride.x)) else return :pump
   is_heading_out = ride.is_going_right == (ride.x >= peak_x)

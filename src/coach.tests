@@ -1,6 +1,4 @@
-import ./competitor {
-  Competitor, with_earlier_rides, with_earlier_wipeout, competitor_with_scores, with_surfer,
-}
+import ./competitor { Competitor, with_earlier_wipeout, with_surfer }
 import ./contest { Contest, act, catch_wave, heat_with_crest_at, put }
 import ./follower { follow_advice, keep_left_of_peak, play }
 import ./ride { ride_about_to_cut_back_behind }
@@ -8,7 +6,7 @@ import ./sea { sea_after, sea_starting_with }
 import ./tactics { Skill, Tactics }
 import ./heat {
   current_ride, heat_with_ride, meters_back, paddling_at, pump_for, with_contest, with_player,
-  with_current_ride, with_ticks_left,
+  with_player_scores, with_current_ride, with_ticks_left,
 }
 
 test "following the advice gets two good rides on either arm of any reef" (
@@ -388,10 +386,17 @@ test "a reef that beat the advice only against a rival can be surfed" {
   expect heat.player.card.second_best >= 100
 }
 
+fn has_points_under_falling_lip(heat: Heat) -> Bool {
+  :riding(number, ride) = heat.player.surfer else return false
+  crest = heat.sea.wave(number).crest_at(ride.x)
+  ride.score() > 0 and crest.is_broken() and not crest.is_white_water()
+}
+
 test "the advice is to play safe only against a rival, after a wipeout, until two rides score" {
   var heat = Heat.new(1625, :novice)
-  while not should_play_safe(heat) {
-    expect not heat.is_over()
+  while heat.player.last_ride?.ending != some(:wiped_out)
+      or not has_points_under_falling_lip(heat) {
+    expect not heat.is_over() and advice(heat) is not :bank_ride
     if heat.ticks_left % 8 == 0 {
       follow_advice(edit heat)
       keep_left_of_peak(edit heat)
@@ -401,10 +406,8 @@ test "the advice is to play safe only against a rival, after a wipeout, until tw
   }
 
   expect advice(heat) == :bank_ride and advice(heat).is_urgent
-  expect heat.player.last_ride?.ending == some(:wiped_out)
   expect advice(with_contest(heat, none)) is not :bank_ride | :kick_out
-  expect advice(with_player(heat, competitor_with_scores(heat.player, [5, 5]))) is not :bank_ride
-    | :kick_out
+  expect advice(with_player_scores(heat, [5, 5])) is not :bank_ride | :kick_out
 }
 
 test "low under a falling lip, a ride of 0 doesn't end the advice to bank, and a ride of 1 does" {
@@ -421,7 +424,7 @@ test "low under a falling lip, a ride of 0 doesn't end the advice to bank, and a
   heat = with_current_ride(heat, ride_about_to_cut_back_behind(0, heat.sea.wave(number)))
   heat = with_contest(heat, Contest.new(:club, 6, heat.sea))
   if has_wiped_out { heat = with_player(heat, with_earlier_wipeout(heat.player)) }
-  heat = with_player(heat, with_earlier_rides(heat.player, rides))
+  heat = with_player_scores(heat, rides)
 
   crest = heat.sea.wave(number).crest_at(heat.position().0)
   expect crest.is_broken() and not crest.is_white_water() and advice(heat) is not :kick_out

@@ -8,16 +8,10 @@ pub fn competitor_with_scores(take competitor: Competitor, rides: [Size]) -> Com
   competitor
 }
 
-// As if they had fallen on a wave that came before any that's in the sea.
+// As if they had fallen earlier in the heat.
 pub fn with_earlier_wipeout(take competitor: Competitor) -> Competitor {
   last_ride = FinishedRide { ending: :wiped_out, score: 100 }
-  Competitor { ..competitor, waves: [-1] + competitor.waves, last_ride }
-}
-
-// As if they had completed these rides on waves that came before any that's in the sea.
-pub fn with_earlier_rides(take competitor: Competitor, rides: [Size]) -> Competitor {
-  waves = List.filled_by(rides.size, i => -2 - i) + competitor.waves
-  Competitor { ..competitor_with_scores(competitor, rides), waves }
+  Competitor { ..competitor, last_ride, has_wiped_out: true }
 }
 
 // As if they had just ended a ride, so their tow begins.

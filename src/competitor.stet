@@ -33,6 +33,8 @@ pub type Competitor {
   // The numbers of the waves that they've caught.
   pub readonly waves: List<Int> = [],
   pub readonly last_ride: FinishedRide? = none,
+  // Whether any ride of this heat was a wipeout.
+  pub readonly has_wiped_out: Bool = false,
 }
   claim if @surfer is :riding(number, _) { @waves.has(number) }
   claim if @surfer is :towed(_) { @last_ride is not none }
@@ -51,12 +53,13 @@ pub spec fn caught(before: Competitor, after: Competitor) -> Int? {
   }
 }
 
-// The card and the last ride, after the surfer goes from `before` to `after`. A ride that ends
-// becomes the last ride, and goes on the card unless it was a wipeout. Nothing else changes either.
+// What's recorded of a surfer's rides as they go from `before` to `after`. A ride that ends becomes
+// the last ride, and either goes on the card or is noted as a wipeout. Nothing else is recorded.
 spec fn is_record_right(before: Competitor, after: Competitor) -> Bool {
   if before.surfer is :riding(_, _) and after.surfer is not :riding(_, _) {
     after.surfer is :towed(_)
       and after.last_ride is some(ended)
+      and after.has_wiped_out == (before.has_wiped_out or ended.ending is :wiped_out)
       and after.card.rides
         == if ended.ending is :wiped_out {
           before.card.rides
@@ -64,7 +67,9 @@ spec fn is_record_right(before: Competitor, after: Competitor) -> Bool {
           before.card.rides + [ended.score]
         }
   } else {
-    after.card.rides == before.card.rides and after.last_ride == before.last_ride
+    after.card.rides == before.card.rides
+      and after.last_ride == before.last_ride
+      and after.has_wiped_out == before.has_wiped_out
   }
 }
 
@@ -96,6 +101,7 @@ pub fn advanced(take competitor: Competitor, sea: Sea, may_catch: Bool) -> Compe
 
 pub fn Competitor.new(side: Side, sea: Sea) -> Competitor {
   claim result.card.rides.is_empty() and result.waves.is_empty()
+  claim result.last_ride is none and not result.has_wiped_out
 
   Competitor { side, surfer: :paddling(in_lineup(side, sea)), card: Scorecard.new() }
 }
@@ -261,7 +267,7 @@ fn paddle(edit paddler: Paddler, sea: Sea) -> Int? {
 }
 
 fn Competitor.end_ride(edit self, ending: Ending, score: Size, sea: Sea) {
-  if ending.is_completed { @card.add(score) }
+  if ending.is_completed { @card.add(score) } else { @has_wiped_out = true }
   @last_ride = FinishedRide { ending, score }
   seconds_left = if ending.is_completed { tow_seconds } else { tow_seconds_after_wipeout }
   @surfer = :towed(Tow { from: @position(sea), seconds_left })
