@@ -96,7 +96,7 @@ fn callout(app: App) -> Text? {
   }
 
   :riding(_, ride) = app.heat.player.surfer else return none
-  if coach.advice(app.heat) is :kick_out { return "CLOSING OUT! Press Space" }
+  if coach.advice(app.heat) is :closing_out { return "CLOSING OUT! Press Space" }
   if ride.seconds_since_turn > callout_seconds { return none }
   scored = try ride.turns.last()
   "{scored.turn.title} +{scored.points()}{if scored.is_rebound() { ", rebound" } else { "" }}"

@@ -55,7 +55,7 @@ test "the rival's rebound isn't called out" {
 
 test "a closeout is called out, and then how the ride ended" {
   var app = App.new(6)
-  play_until(edit app, now => coach.advice(now.heat) is :kick_out)
+  play_until(edit app, now => coach.advice(now.heat) is :closing_out)
   expect callout(app) == some("CLOSING OUT! Press Space")
 
   app.press_space()

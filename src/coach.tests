@@ -47,7 +47,7 @@ test "the advice is to wait only where the next wave can be caught" {
   (x, _) = sea.seabed.peak
   expect paddling_advice(Paddler { x, y: 40.0 }, sea) == :move_in
   expect paddling_advice(Paddler { x, y: 70.0 }, sea) == :wait
-  expect paddling_advice(Paddler { x, y: 120.0 }, sea) == :move_out
+  expect paddling_advice(Paddler { x, y: 120.0 }, sea) == :breaks_outside
 }
 
 test "the open sea isn't called a good spot in the lull between sets" {
@@ -58,7 +58,7 @@ test "the open sea isn't called a good spot in the lull between sets" {
 
 // At high tide it's deep enough for a small wave, but that will have broken on the reef.
 test "the lagoon isn't called a good spot" {
-  expect paddling_advice(Paddler { x: 150.0, y: 169.0 }, sea_after(793, 65.4s)) == :move_out
+  expect paddling_advice(Paddler { x: 150.0, y: 169.0 }, sea_after(793, 65.4s)) == :breaks_outside
 }
 
 // Follows the advice, three times a second, until a wave is caught or the heat is over.
@@ -265,7 +265,7 @@ test "on a wave, the advice reads the face ahead, on either arm" {
     ([2.0, 2.0, 2.0, 3.2, 3.6, 4.0], 35.0, false, Advice.turn_out),
     ([2.0, 2.0, 2.0, 3.2, 3.6, 4.0], 45.0, true, Advice.cut_back),
     ([2.0, 2.0, 2.0, 3.2, 2.7, 4.0], 35.0, true, Advice.race),
-    ([2.0, 2.0, 2.0, 2.7, 2.7, 2.7], 35.0, true, Advice.kick_out),
+    ([2.0, 2.0, 2.0, 2.7, 2.7, 2.7], 35.0, true, Advice.closing_out),
   )
   seabed = reef.shaped_reef((x, _) => depths[((x - 150.0).abs() / 10.0).to_int_clamped(0, 5)])
   var on = Wave.new(1.6)
@@ -291,7 +291,7 @@ test "while the board comes round, the advice is to turn again only under a fall
 test "a closeout is called in time to kick out" {
   var heat = heat_with_ride(seed: 6), warned_ticks = 0
   while current_ride(heat) is not none {
-    if advice(heat) is :kick_out { warned_ticks += 1 }
+    if advice(heat) is :closing_out { warned_ticks += 1 }
     pump_for(edit heat, 1)
   }
 
@@ -406,8 +406,8 @@ test "the advice is to play safe only against a rival, after a wipeout, until tw
   }
 
   expect advice(heat) == :bank_ride and advice(heat).is_urgent
-  expect advice(with_contest(heat, none)) is not :bank_ride | :kick_out
-  expect advice(with_player_scores(heat, [5, 5])) is not :bank_ride | :kick_out
+  expect advice(with_contest(heat, none)) is not :bank_ride | :closing_out
+  expect advice(with_player_scores(heat, [5, 5])) is not :bank_ride | :closing_out
 }
 
 test "low under a falling lip, a ride of 0 doesn't end the advice to bank, and a ride of 1 does" {
@@ -427,6 +427,6 @@ test "low under a falling lip, a ride of 0 doesn't end the advice to bank, and a
   heat = with_player_scores(heat, rides)
 
   crest = heat.sea.wave(number).crest_at(heat.position().0)
-  expect crest.is_broken() and not crest.is_white_water() and advice(heat) is not :kick_out
+  expect crest.is_broken() and not crest.is_white_water() and advice(heat) is not :closing_out
   expect (advice(heat).words == "The lip is falling! Space keeps your points.") == is_advised
 }

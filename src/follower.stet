@@ -31,10 +31,10 @@ pub fn reversing_arrow(ride: Ride) -> Arrow {
 fn action_asked_for(advice: Advice, surfer: Surfer) -> Action? {
   match advice {
     :move_in | :paddle => :press(:down)
-    :move_out | :move_deeper => :press(:up)
+    :breaks_outside | :barely_deep_enough => :press(:up)
     :move_left => :press(:left)
     :move_right => :press(:right)
-    :kick_out | :bank_ride => :kick_out
+    :closing_out | :bank_ride => :kick_out
     :cut_back | :turn_out => {
       :riding(_, ride) = surfer else panic("only a rider is told to turn")
       :press(reversing_arrow(ride))

@@ -35,7 +35,7 @@ pub fn Tactics.choose(self, surfer: Surfer, sea: Sea) -> Action? {
   if surfer is :riding(_, ride) { return @on_wave(ride, advice) }
   match advice {
     :move_in | :paddle => :press(:down)
-    :move_out | :move_deeper => :press(:up)
+    :breaks_outside | :barely_deep_enough => :press(:up)
     :move_left => :press(:left)
     :move_right => :press(:right)
     else => none
@@ -43,7 +43,7 @@ pub fn Tactics.choose(self, surfer: Surfer, sea: Sea) -> Action? {
 }
 
 fn Tactics.on_wave(self, ride: Ride, advice: coach.Advice) -> Action? {
-  if advice is :kick_out { return :kick_out }
+  if advice is :closing_out { return :kick_out }
   if advice is :cut_back | :turn_out {
     return :press(if ride.is_going_right { :left } else { :right })
   }
