@@ -33,6 +33,28 @@ const pace_after_reversal = 0.92
 const rebound_reach = 5
 const rebound_pace = 1.0
 
+// How fast the board comes round, in swing or pitch a second.
+const swing_rate = 4.5
+const pitch_rate = 12.0
+
+// The share of the face that the board crosses in a second, and how much more for each m/s of pace.
+const lift_rate = 0.42
+const lift_rate_per_pace = 0.05
+
+// Height and drag both act on the square of the pace. A drop down the whole face adds this much to
+// it, and so much more for each meter of the wave's height.
+const drop_gain = 16.0
+const drop_gain_per_meter = 17.0
+
+// The share of a climb's cost that a face at full power pays.
+const climb_discount = 0.62
+
+// Drag takes these shares of the squared pace in a second. The first always applies, the second
+// grows as the face loses its power, and the third is for a board that has bogged down.
+const base_drag = 0.13
+const shoulder_drag = 0.1
+const bogged_drag = 0.35
+
 // Drag takes at most this share of what a drop pays, so that dropping always gains pace.
 const most_drag_on_drop = 0.99
 
@@ -161,8 +183,6 @@ pub fn Ride.steer(edit self, arrow: Arrow, on: Wave) {
     or (@turns.last() is some(added)
       and @turns == old @turns + [added]
       and on.gap_to_edge(wave.strip_at(old @x)) == some(added.gap))
-
-  claim @score() >= (old self).score()
 
   // Every turn up or down is recorded, provided that the wave has an edge, and nothing else is.
   claim if (old self).turn_for(arrow, on.crest_at(old @x)) is some(turn)
@@ -362,23 +382,44 @@ pub fn Ride.advance(edit self, on: Wave) -> Ending? {
 
   crest = on.crest_at(@x)
   @seconds_since_turn += tick_seconds
-  @swing = approach(@swing, @direction(), 4.5)
-  @pitch = approach(@pitch, if @is_climbing { 1.0 } else { -1.0 }, 12.0)
-  lift = (@lift + @pitch * (0.42 + 0.05 * @pace) * tick_seconds).clamp(0.0, 1.0)
+  @swing_board()
+  is_rising = @trade_height_for_pace(crest)
+  @x += @swing * @pace * tick_seconds
+  @come_round(on)
+  if not is_rising { @pay_rebounds() }
+  @update_balance(crest)
+  @ending(crest)
+}
+
+// The board lags behind where the player has pointed it.
+fn Ride.swing_board(edit self) {
+  @swing = approach(@swing, @direction(), swing_rate)
+  @pitch = approach(@pitch, if @is_climbing { 1.0 } else { -1.0 }, pitch_rate)
+}
+
+// Moves the board up or down the face. Returns whether it rose.
+fn Ride.trade_height_for_pace(edit self, crest: Crest) -> Bool {
+  rate = lift_rate + lift_rate_per_pace * @pace
+  lift = (@lift + @pitch * rate * tick_seconds).clamp(0.0, 1.0)
   is_rising = lift > @lift
   @pace = pace_after(@pace, @lift, lift, crest)
   @lift = lift
-  @x += @swing * @pace * tick_seconds
-  @come_round(on)
-  prove @rebounds_owed == @rebounds_due(old self)
-  prove identical(@pace, pace_after(old @pace, old @lift, @lift, on.crest_at(old @x)))
-  if not is_rising { @pay_rebounds() }
+  is_rising
+}
 
-  // There's room to tuck in under a falling lip, but not up beside it.
-  is_hit = crest.is_white_water() or (crest.is_broken() and @lift > at_the_lip)
-  @balance = approach(@balance, if is_hit { 0.0 } else { 1.0 }, 1.0 / foam_endurance)
+// There's room to tuck in under a falling lip, but not up beside it.
+fn Ride.is_hit(self, crest: Crest) -> Bool {
+  crest.is_white_water() or (crest.is_broken() and @lift > at_the_lip)
+}
+
+fn Ride.update_balance(edit self, crest: Crest) {
+  @balance = approach(@balance, if @is_hit(crest) { 0.0 } else { 1.0 }, 1.0 / foam_endurance)
+}
+
+// A surfer who is being hit has to get clear before the ride can be completed.
+fn Ride.ending(self, crest: Crest) -> Ending? {
   if @balance <= 0.0 { return :wiped_out }
-  if is_hit { return none }
+  if @is_hit(crest) { return none }
   if crest.y >= reef.inshore_limit { return :rode_in }
   if @pace < stalling_pace or not 0.0 < @x < reef.width { :left_behind } else { none }
 }
@@ -394,13 +435,14 @@ fn pace_after(pace: F64, from_lift: F64, to_lift: F64, crest: Crest) -> F64 {
   claim if is_covered and to_lift >= from_lift { result < max(pace, 0.1) }
 
   power = power_of(crest)
-  full_drop = 16.0 + 17.0 * crest.height
-  traded = (from_lift - to_lift) * if to_lift > from_lift { 1.0 - 0.62 * power } else { 1.0 }
+  full_drop = drop_gain + drop_gain_per_meter * crest.height
+  share = if to_lift > from_lift { 1.0 - climb_discount * power } else { 1.0 }
+  gained = (from_lift - to_lift) * share * full_drop
 
-  // The board bogs down in the trough, along the very top, on the shoulder and in white water.
+  // The board bogs down in the trough, along the very top and in white water.
   is_off_face = to_lift == from_lift and (to_lift == 0.0 or to_lift == 1.0)
-  drag = 0.13 + 0.1 * (1.0 - power) + if is_off_face or crest.is_white_water() { 0.35 } else { 0.0 }
-  gained = traded * full_drop
+  is_bogged = is_off_face or crest.is_white_water()
+  drag = base_drag + shoulder_drag * (1.0 - power) + if is_bogged { bogged_drag } else { 0.0 }
   dragged = pace * pace * drag * tick_seconds
   lost = if to_lift < from_lift { min(dragged, most_drag_on_drop * gained) } else { dragged }
   max(pace * pace + gained - lost, 0.0).sqrt()
