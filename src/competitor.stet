@@ -73,32 +73,6 @@ spec fn is_record_right(before: Competitor, after: Competitor) -> Bool {
   }
 }
 
-// These are for claims, which can't make a call that edits.
-fn steered(take ride: Ride, arrow: Arrow, on: Wave) -> Ride {
-  ride.steer(arrow, on)
-  ride
-}
-
-fn ridden(take ride: Ride, on: Wave) -> (Ride, Ending?) {
-  ending = ride.advance(on)
-  (ride, ending)
-}
-
-fn paddled(take paddler: Paddler, sea: Sea) -> (Paddler, Int?) {
-  number = paddle(edit paddler, sea)
-  (paddler, number)
-}
-
-pub fn acted(take competitor: Competitor, action: Action, sea: Sea) -> Competitor {
-  competitor.act(action, sea)
-  competitor
-}
-
-pub fn advanced(take competitor: Competitor, sea: Sea, may_catch: Bool) -> Competitor {
-  competitor.advance(sea, may_catch)
-  competitor
-}
-
 pub fn Competitor.new(side: Side, sea: Sea) -> Competitor {
   claim result.card.rides.is_empty() and result.waves.is_empty()
   claim result.last_ride is none and not result.has_wiped_out
@@ -149,7 +123,7 @@ pub fn Competitor.press(edit self, arrow: Arrow, sea: Sea) {
   claim if old @surfer is :riding(number, before) {
     @surfer is :riding(same, after)
       and same == number
-      and identical(after, steered(before, arrow, sea.wave(number)))
+      and identical(after, before.after_steer(arrow, sea.wave(number)))
   } else {
     @surfer is not :riding(_, _)
   }
@@ -202,7 +176,7 @@ pub fn Competitor.advance(edit self, sea: Sea, may_catch: Bool) {
 
   // A ride stays on its wave, and is never cut short.
   claim if old @surfer is :riding(number, before) {
-    (after, ending) = ridden(before, sea.wave(number))
+    (after, ending) = before.after_advance(sea.wave(number))
     match @surfer {
       :riding(same, ride) => ending is none and same == number and identical(ride, after)
       :towed(_) => @last_ride is some(ended)
@@ -214,7 +188,7 @@ pub fn Competitor.advance(edit self, sea: Sea, may_catch: Bool) {
 
   // A paddler stands up just when they catch a wave and may, on that wave and where they were.
   claim if old @surfer is :paddling(before) {
-    (after, found) = paddled(before, sea)
+    (after, found) = after_paddle(before, sea)
     match @surfer {
       :paddling(paddler) => (found is none or not may_catch) and identical(paddler, after)
       :riding(number, ride) => may_catch and found == some(number) and identical(ride.x, after.x)
@@ -271,4 +245,20 @@ fn Competitor.end_ride(edit self, ending: Ending, score: Size, sea: Sea) {
   @last_ride = FinishedRide { ending, score }
   seconds_left = if ending.is_completed { tow_seconds } else { tow_seconds_after_wipeout }
   @surfer = :towed(Tow { from: @position(sea), seconds_left })
+}
+
+// Claims can't make a call that edits, so they call these, which return the edited copy.
+pub fn Competitor.after_act(take self, action: Action, sea: Sea) -> Competitor {
+  @act(action, sea)
+  self
+}
+
+pub fn Competitor.after_advance(take self, sea: Sea, may_catch: Bool) -> Competitor {
+  @advance(sea, may_catch)
+  self
+}
+
+fn after_paddle(take paddler: Paddler, sea: Sea) -> (Paddler, Int?) {
+  number = paddle(edit paddler, sea)
+  (paddler, number)
 }

@@ -112,8 +112,8 @@ fn heat_with_both_riding() -> Heat {
 
 // We're both riding, and the next tick makes the rival's cutback, 3 m ahead of the edge.
 pub fn heat_with_rival_about_to_rebound() -> Heat {
-  var heat = heat_with_both_riding(), later = copy heat.sea
-  later.advance()
+  var heat = heat_with_both_riding()
+  later = heat.sea.after_advance()
   ride = ride_about_to_cut_back(3, later.wave(test_wave - 1), is_climbing: false)
   set_surfer(edit heat, with_surfer(surfer(heat, :rival), :riding(test_wave - 1, ride)))
   heat

@@ -1,5 +1,5 @@
 // The rival, and the rules of priority, which settle who may catch each wave.
-import ./competitor { Action, Competitor, Side, acted, advanced, caught }
+import ./competitor { Action, Competitor, Side, caught }
 import ./sea { Sea }
 import ./tactics { Skill, Tactics }
 
@@ -13,27 +13,6 @@ pub type Contest {
   pub readonly holder: Side = :rival,
   // The number of the wave on which the holder's call stands.
   pub readonly called: Int? = none,
-}
-
-// These are for claims, which can't make a call that edits.
-pub fn after_tick(
-  take contest: Contest,
-  take player: Competitor,
-  sea: Sea,
-  is_in_time: Bool,
-) -> (Contest, Competitor) {
-  contest.advance(edit player, sea, is_in_time)
-  (contest, player)
-}
-
-pub fn after_key(take contest: Contest, player: Competitor, sea: Sea) -> Contest {
-  contest.let_rival_act(player, sea)
-  contest
-}
-
-pub fn noted(take contest: Contest, player: Competitor, sea: Sea) -> Contest {
-  contest.note_call(player, sea)
-  contest
 }
 
 pub fn Contest.new(skill: Skill, seed: Int, sea: Sea) -> Contest {
@@ -67,8 +46,8 @@ spec fn is_fair_tick(
   is_holder_barred = holder_was.next_wave(sea) is some(number) and other_was.waves.has(number)
   is_other_barred = other_was.next_wave(sea) is some(number)
     and (holder.waves.has(number) or called == some(number))
-  identical(holder, advanced(holder_was, sea, is_in_time and not is_holder_barred))
-    and identical(other, advanced(other_was, sea, is_in_time and not is_other_barred))
+  identical(holder, holder_was.after_advance(sea, is_in_time and not is_holder_barred))
+    and identical(other, other_was.after_advance(sea, is_in_time and not is_other_barred))
 }
 
 // The holder has caught a wave, or let one that they called pass, or is still out as the other's
@@ -183,7 +162,7 @@ fn wave_being_called(holder: Competitor, other: Competitor, sea: Sea) -> Int? {
 pub fn Contest.let_rival_act(edit self, player: Competitor, sea: Sea) {
   claim identical(@rival, old @rival)
     or (@tactics.choose(old @rival.surfer, sea) is some(action)
-      and identical(@rival, acted(old @rival, action, sea)))
+      and identical(@rival, (old @rival).after_act(action, sea)))
   claim @holder == old @holder
   claim identical(self, old self) or @called == (old @called else @call_being_made(player, sea))
 
@@ -194,4 +173,25 @@ pub fn Contest.let_rival_act(edit self, player: Competitor, sea: Sea) {
 fn Contest.apply(edit self, action: Action, player: Competitor, sea: Sea) {
   @rival.act(action, sea)
   @note_call(player, sea)
+}
+
+// Claims can't make a call that edits, so they call these, which return the edited copy.
+pub fn Contest.after_advance(
+  take self,
+  take player: Competitor,
+  sea: Sea,
+  is_in_time: Bool,
+) -> (Contest, Competitor) {
+  @advance(edit player, sea, is_in_time)
+  (self, player)
+}
+
+pub fn Contest.after_note_call(take self, player: Competitor, sea: Sea) -> Contest {
+  @note_call(player, sea)
+  self
+}
+
+pub fn Contest.after_let_rival_act(take self, player: Competitor, sea: Sea) -> Contest {
+  @let_rival_act(player, sea)
+  self
 }

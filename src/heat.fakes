@@ -79,7 +79,7 @@ pub fn heat_about_to_cut_back(gap: Size, is_climbing: Bool = false) -> Heat {
   :riding(number, _) = copy heat.player.surfer else panic("the ride ended early")
   with_current_ride(
     heat,
-    ride_about_to_cut_back(gap, a_tick_later(heat.sea).wave(number), is_climbing),
+    ride_about_to_cut_back(gap, heat.sea.after_advance().wave(number), is_climbing),
   )
 }
 

@@ -1,6 +1,6 @@
 // One session: the sea, the clock and who is surfing.
-import ./competitor { Competitor, acted, advanced, caught }
-import ./contest { Contest, after_key, after_tick, noted }
+import ./competitor { Competitor, caught }
+import ./contest { Contest }
 import ./paddler { Arrow }
 import ./sea { Sea }
 import ./tactics { Skill }
@@ -22,12 +22,6 @@ pub type Heat {
   claim if @contest is some(contest) {
     every number in @player.waves { not contest.rival.waves.has(number) }
   }
-
-// This is for claims, which can't make a call that edits.
-fn a_tick_later(take sea: Sea) -> Sea {
-  sea.advance()
-  sea
-}
 
 pub fn Heat.new(seed: Int, rival: Skill? = none) -> Heat {
   claim result.player.card.rides.is_empty()
@@ -51,9 +45,9 @@ pub fn Heat.position(self) -> (F64, F64) { @player.position(@sea) }
 
 pub fn Heat.press(edit self, arrow: Arrow) {
   claim identical(@sea, old @sea) and @ticks_left == old @ticks_left
-  claim identical(@player, acted(old @player, :press(arrow), @sea))
+  claim identical(@player, (old @player).after_act(:press(arrow), @sea))
   claim if old @contest is some(before) {
-    @contest is some(after) and identical(after, noted(before, @player, @sea))
+    @contest is some(after) and identical(after, before.after_note_call(@player, @sea))
   } else {
     @contest is none
   }
@@ -64,7 +58,7 @@ pub fn Heat.press(edit self, arrow: Arrow) {
 
 pub fn Heat.kick_out(edit self) {
   claim identical(@sea, old @sea) and @ticks_left == old @ticks_left
-  claim identical(@player, acted(old @player, :kick_out, @sea))
+  claim identical(@player, (old @player).after_act(:kick_out, @sea))
   claim identical(@contest, old @contest)
 
   @player.kick_out(@sea)
@@ -75,12 +69,13 @@ pub fn Heat.advance(edit self) {
 
   // The sea and the clock go their own way, whatever the surfers do.
   claim (old self).is_over()
-    or (identical(@sea, a_tick_later(old @sea)) and @ticks_left == max(old @ticks_left - 1, 0))
+    or (identical(@sea, (old @sea).after_advance()) and @ticks_left == max(old @ticks_left - 1, 0))
 
   // A ride is never cut short, even by the horn. All that a rival can do is keep me off a wave.
   claim (old self).is_over()
-    or identical(@player, advanced(old @player, @sea, may_catch: true))
-    or (@contest is not none and identical(@player, advanced(old @player, @sea, may_catch: false)))
+    or identical(@player, (old @player).after_advance(@sea, may_catch: true))
+    or (@contest is not none
+      and identical(@player, (old @player).after_advance(@sea, may_catch: false)))
 
   // Nobody catches a wave after the horn, or while the other's call on it stands.
   claim if caught(old @player, @player) is some(number) {
@@ -104,10 +99,10 @@ pub fn Heat.advance(edit self) {
 
   // The surfers and priority go by the contest's rules, and then the rival has its one key.
   claim if old @contest is some(before) and not (old self).is_over() {
-    (moved, player) = after_tick(before, old @player, @sea, old @ticks_left > 0)
+    (moved, player) = before.after_advance(old @player, @sea, old @ticks_left > 0)
     identical(@player, player)
       and @contest is some(after)
-      and identical(after, after_key(moved, player, @sea))
+      and identical(after, moved.after_let_rival_act(player, @sea))
   } else {
     identical(@contest, old @contest)
   }

@@ -62,19 +62,13 @@ pub fn Paddler.advance(edit self, next: Crest?) {
   @y = (@y + @y_speed * tick_seconds).clamp(margin, farthest_in)
 }
 
-// This is for claims, which can't make a call that edits.
-fn advanced(take paddler: Paddler, next: Crest?) -> Paddler {
-  paddler.advance(next)
-  paddler
-}
-
 // White water of 0.3 m or more that's within 5 m pushes a paddler. Under any other wave, they move
 // just as they would with none.
 pub proof fn only_high_foam_pushes(paddler: Paddler, crest: Crest) {
   claim if crest.is_white_water() and crest.height >= 0.3 and 0.0 <= paddler.y - crest.y <= 5.0 {
-    identical(advanced(paddler, crest).y_speed, 0.45 * wave.speed_in(crest.depth))
+    identical(paddler.after_advance(crest).y_speed, 0.45 * wave.speed_in(crest.depth))
   } else {
-    identical(advanced(paddler, crest), advanced(paddler, none))
+    identical(paddler.after_advance(crest), paddler.after_advance(none))
   }
 }
 
@@ -92,4 +86,10 @@ pub fn Paddler.catches(self, crest: Crest) -> Bool {
     and not crest.is_broken()
     and crest.steepness() >= catchable_steepness
     and @y_speed >= speed_to_catch(crest)
+}
+
+// Claims can't make a call that edits, so they call this, which returns the edited copy.
+fn Paddler.after_advance(take self, next: Crest?) -> Paddler {
+  @advance(next)
+  self
 }

@@ -452,3 +452,14 @@ fn pace_after(pace: F64, from_lift: F64, to_lift: F64, crest: Crest) -> F64 {
 fn approach(value: F64, target: F64, rate: F64) -> F64 {
   value + (target - value).clamp(-rate * tick_seconds, rate * tick_seconds)
 }
+
+// Claims can't make a call that edits, so they call these, which return the edited copy.
+pub fn Ride.after_steer(take self, arrow: Arrow, on: Wave) -> Ride {
+  @steer(arrow, on)
+  self
+}
+
+pub fn Ride.after_advance(take self, on: Wave) -> (Ride, Ending?) {
+  ending = @advance(on)
+  (self, ending)
+}

@@ -90,14 +90,14 @@ pub fn Scorecard.needs(self, leader: Scorecard) -> Int {
   if max(@best, to_tie) > leader.best { to_tie } else { to_tie + 1 }
 }
 
-// This is for claims, which can't make a call that edits.
-fn with_ride(take card: Scorecard, ride: Size) -> Scorecard {
-  card.add(ride)
-  card
-}
-
 pub proof fn needs_is_just_enough(card: Scorecard, leader: Scorecard, ride: Size) {
   require leader.beats(card)
 
-  claim with_ride(card, ride).beats(leader) == (ride >= card.needs(leader))
+  claim card.after_add(ride).beats(leader) == (ride >= card.needs(leader))
+}
+
+// Claims can't make a call that edits, so they call this, which returns the edited copy.
+fn Scorecard.after_add(take self, ride: Size) -> Scorecard {
+  @add(ride)
+  self
 }

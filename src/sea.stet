@@ -114,3 +114,9 @@ fn generate_set(edit rng: Rng) -> List<F64> {
   rng.shuffle(edit swells)
   swells
 }
+
+// Claims can't make a call that edits, so they call this, which returns the edited copy.
+pub fn Sea.after_advance(take self) -> Sea {
+  @advance()
+  self
+}

@@ -194,8 +194,7 @@ fn game_after_rebound_under_lip(is_wanted: fn(Wave, Int) -> Bool) -> Game {
   :riding(number, _) = copy heat.player.surfer else panic("a wave was caught")
   pump_for(edit heat, 150)
   loop {
-    var sea = copy heat.sea
-    sea.advance()
+    sea = heat.sea.after_advance()
     on = sea.wave(number)
     ride = ride_about_to_cut_back_behind(2, on)
     if not on.crest_at(ride.x).is_white_water() and is_wanted(on, wave.strip_at(ride.x)) {
