@@ -4,6 +4,7 @@ import ./sea { Sea }
 import ./tactics { Skill, Tactics }
 
 // The holder calls a wave by paddling in with its crest this many meters behind them, or less.
+// `call_being_made` spells the number out, so that a slip here fails a proof.
 const calling_distance = 12.0
 
 pub type Contest {
@@ -170,6 +171,8 @@ pub fn Contest.let_rival_act(edit self, player: Competitor, sea: Sea) {
   if @tactics.choose(@rival.surfer, sea) is some(action) { @apply(action, player, sea) }
 }
 
+// One of the rival's keys. It stands apart from choosing the key, so that tests can choose their
+// own.
 fn Contest.apply(edit self, action: Action, player: Competitor, sea: Sea) {
   @rival.act(action, sea)
   @note_call(player, sea)

@@ -112,7 +112,8 @@ pub fn Heat.advance(edit self) {
   if edit @contest is some(contest) { contest.let_rival_act(@player, @sea) }
 }
 
-// All of a tick but the rival's keys.
+// All of a tick but the rival's keys. It stands apart so that tests of priority can run the heat
+// and press those themselves.
 fn Heat.move_on(edit self) {
   is_in_time = @ticks_left > 0
   @ticks_left = max(@ticks_left - 1, 0)

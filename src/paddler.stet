@@ -17,15 +17,19 @@ const stroke_time = 0.6
 const top_speed = 3.7
 const seconds_to_speed = 0.9
 
-// To be caught, a wave must be this steep, and the board must have this share of its speed.
+// To be caught, a wave must be this steep, and the board must have this share of its speed. The
+// claims spell these numbers out, so that a slip here fails a proof.
 pub const catchable_steepness = 0.72
 const catching_share = 0.55
 
-// The part of the face that's steep enough to push, in meters from the crest.
+// The part of the face on which a wave can be caught, in meters from the crest.
 const catching_reach = 5.0
 
 // Lower white water than this hardly shows, and passes under the board.
 const pushing_height = 0.3
+
+// How far in front of its crest white water pushes, in meters.
+const pushing_reach = 5.0
 
 // How far from the sides and the ends of the reef the surfer has to stay.
 const margin = 10.0
@@ -73,9 +77,7 @@ pub proof fn only_high_foam_pushes(paddler: Paddler, crest: Crest) {
 }
 
 pub fn Paddler.is_pushed_by(self, crest: Crest) -> Bool {
-  crest.is_white_water()
-    and crest.height >= pushing_height
-    and 0.0 <= @y - crest.y <= catching_reach
+  crest.is_white_water() and crest.height >= pushing_height and 0.0 <= @y - crest.y <= pushing_reach
 }
 
 // The speed towards the beach that it takes to catch this crest.

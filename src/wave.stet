@@ -6,7 +6,8 @@ import ./timing { tick_seconds }
 
 pub const strip_count = 301
 
-// A wave breaks once its height reaches this share of the depth, as real ones do.
+// A wave breaks once its height reaches this share of the depth, as real ones do. The claims spell
+// the number out, so that a slip here fails a proof.
 const breaking_ratio = 0.78
 
 // How many seconds the lip is in the air, before it lands as white water.
