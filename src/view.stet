@@ -2,7 +2,7 @@
 import extra/term_ui as ui
 import extra/tui { Frame, Key }
 import ./app { App }
-import ./cards
+import ./overlay
 import ./chart
 import ./figure
 import ./gauges
@@ -50,9 +50,9 @@ fn draw(edit frame: Frame, app: App, has_color: Bool) {
   rows_above = gauges.rows_above(app.heat)
   var sea = Frame.new((frame.columns, frame.rows - rows_above - gauges.rows_below))
   draw_sea(edit sea, app, has_color)
-  cards.draw_banner(edit sea, app, center: (sea.columns - chart_columns(sea)) / 2)
+  overlay.draw_banner(edit sea, app, center: (sea.columns - chart_columns(sea)) / 2)
   frame.put_frame(0, rows_above, sea)
-  cards.draw_card(edit frame, app)
+  overlay.draw_panel(edit frame, app)
   if app.stage is :surfing | :paused { gauges.draw(edit frame, app.heat) }
 }
 

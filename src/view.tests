@@ -414,7 +414,7 @@ test "at 50 by 14 and above, the title keeps its keys and cuts off no words" {
 
   screen = game.screen()
   expect screen.contains("JUST AHEAD OF THE BREAK  ·  Reef 4294967295")
-  expect cards.has_all_instructions(screen)
+  expect overlay.has_all_instructions(screen)
   expect screen.contains("Rival: novice (v to change)")
   expect screen.contains("Space start    n another reef    q quit")
 }

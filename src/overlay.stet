@@ -1,4 +1,5 @@
-// Words that are laid over the picture: the title, the results, and the points for a turn.
+// Words that are laid over the picture. A panel is a box, for the title or the results, and a
+// banner is one line, such as the points for a turn.
 import extra/tui { Frame, Style }
 import ./app { App }
 import ./coach
@@ -7,8 +8,8 @@ import ./contest { Contest }
 import ./gauges { last_ride_summary, rival_title, tow_headline }
 import ./scoring { Scorecard }
 
-const card_style = Style { color: :rgb(235, 245, 250), background: :rgb(4, 20, 48) }
-const heading_style = Style { ..card_style, color: :rgb(255, 220, 80), bold: true }
+const panel_style = Style { color: :rgb(235, 245, 250), background: :rgb(4, 20, 48) }
+const heading_style = Style { ..panel_style, color: :rgb(255, 220, 80), bold: true }
 
 const instructions: List<Text> = [
   "Sit just outside where the wave will break: pale water",
@@ -47,13 +48,13 @@ const callout_seconds = 1.2
 const rides_per_line = 8
 
 // The title and the results, which may take the whole screen.
-pub fn draw_card(edit frame: Frame, app: App) {
+pub fn draw_panel(edit frame: Frame, app: App) {
   rival = "{app.chosen_rival?.name else "none"} (v to change)"
   match app.stage {
     :title => {
       keys: List<Text> = ["", "Rival: {rival}", "Space start    n another reef    q quit"]
       lines = if fits(instructions + keys, frame) { instructions } else { brief_instructions }
-      card(edit frame, "JUST AHEAD OF THE BREAK  ·  Reef {app.reef_number}", lines + keys)
+      put_panel(edit frame, "JUST AHEAD OF THE BREAK  ·  Reef {app.reef_number}", lines + keys)
     }
     :results => {
       keys: List<Text> = [
@@ -70,7 +71,7 @@ pub fn draw_card(edit frame: Frame, app: App) {
 
       if not fits(lines + keys, frame) { lines.retain(line => not line.is_empty()) }
 
-      card(edit frame, "TIME  ·  Reef {app.reef_number}", lines + keys)
+      put_panel(edit frame, "TIME  ·  Reef {app.reef_number}", lines + keys)
     }
     :surfing | :paused => {}
   }
@@ -80,13 +81,15 @@ pub fn draw_card(edit frame: Frame, app: App) {
 pub fn draw_banner(edit frame: Frame, app: App, center: Int) {
   match app.stage {
     :title | :results => {}
-    :paused => banner(
+    :paused => put_banner(
       edit frame,
       frame.columns / 2,
       frame.rows - 1,
       "Reef {app.reef_number}, paused. Space carries on.",
     )
-    :surfing => if callout(app) is some(words) { banner(edit frame, center, frame.rows / 7, words) }
+    :surfing => if callout(app) is some(words) {
+      put_banner(edit frame, center, frame.rows / 7, words)
+    }
   }
 }
 
@@ -144,26 +147,26 @@ fn ride_lines(scores: Scorecard) -> List<Text> {
 
 fn best_two(scores: Scorecard) -> Text { "{scores.best} + {scores.second_best} = {scores.total()}" }
 
-// Whether a card has room for these lines, below its heading and a blank line.
+// Whether a panel has room for these lines, below its heading and a blank line.
 fn fits(lines: [Text], frame: Frame) -> Bool {
   lines.size + 2 <= frame.rows and lines.all(line => line.char_count() <= frame.columns)
 }
 
 // A box in the middle of the frame.
-fn card(edit frame: Frame, heading: Str, lines: [Text]) {
+fn put_panel(edit frame: Frame, heading: Str, lines: [Text]) {
   var width = heading.char_count()
   for line in lines { width = max(width, line.char_count()) }
 
   left = max((frame.columns - width) / 2, 0)
   top = max((frame.rows - lines.size - 2) / 2, 0)
   for row in top - 1..top + lines.size + 3 {
-    frame.put(left - 2, row, " ".repeat(width + 4), card_style)
+    frame.put(left - 2, row, " ".repeat(width + 4), panel_style)
   }
 
   frame.put(left, top, heading, heading_style)
-  for index, line in lines { frame.put(left, top + 2 + index, line, card_style) }
+  for index, line in lines { frame.put(left, top + 2 + index, line, panel_style) }
 }
 
-fn banner(edit frame: Frame, center: Int, row: Int, words: Str) {
+fn put_banner(edit frame: Frame, center: Int, row: Int, words: Str) {
   frame.put(center - words.char_count() / 2 - 1, row, " {words} ", heading_style)
 }
