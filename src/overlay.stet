@@ -49,33 +49,39 @@ const rides_per_line = 8
 
 // The title and the results, which may take the whole screen.
 pub fn draw_panel(edit frame: Frame, app: App) {
-  rival = "{app.chosen_rival?.name else "none"} (v to change)"
   match app.stage {
-    :title => {
-      keys: List<Text> = ["", "Rival: {rival}", "Space start    n another reef    q quit"]
-      lines = if fits(instructions + keys, frame) { instructions } else { brief_instructions }
-      put_panel(edit frame, "JUST AHEAD OF THE BREAK  ·  Reef {app.reef_number}", lines + keys)
-    }
-    :results => {
-      keys: List<Text> = [
-        "",
-        "Next rival: {rival}",
-        "r this reef again    n another reef    q quit",
-      ]
-      player = app.heat.player
-      var lines = if app.heat.contest is some(contest) {
-        contest_results(player, contest)
-      } else {
-        results(player.card) + last_ride_lines("Your", player)
-      }
-
-      if not fits(lines + keys, frame) { lines.retain(line => not line.is_empty()) }
-
-      put_panel(edit frame, "TIME  ·  Reef {app.reef_number}", lines + keys)
-    }
+    :title => draw_title(edit frame, app)
+    :results => draw_results(edit frame, app)
     :surfing | :paused => {}
   }
 }
+
+fn draw_title(edit frame: Frame, app: App) {
+  keys: List<Text> = ["", "Rival: {rival_choice(app)}", "Space start    n another reef    q quit"]
+  lines = if fits(instructions + keys, frame) { instructions } else { brief_instructions }
+  put_panel(edit frame, "JUST AHEAD OF THE BREAK  ·  Reef {app.reef_number}", lines + keys)
+}
+
+fn draw_results(edit frame: Frame, app: App) {
+  keys: List<Text> = [
+    "",
+    "Next rival: {rival_choice(app)}",
+    "r this reef again    n another reef    q quit",
+  ]
+  var lines = if app.heat.contest is some(contest) {
+    results_against(app.heat.player, contest)
+  } else {
+    results_alone(app.heat.player)
+  }
+
+  // The fullest results need 15 rows, and have to fit in 14 without losing a ride or the keys. So
+  // the blank line among them goes, and those under the heading and above the keys stay.
+  if not fits(lines + keys, frame) { lines.retain(line => not line.is_empty()) }
+
+  put_panel(edit frame, "TIME  ·  Reef {app.reef_number}", lines + keys)
+}
+
+fn rival_choice(app: App) -> Text { "{app.chosen_rival?.name else "none"} (v to change)" }
 
 // `center` is the column that the surfer is in.
 pub fn draw_banner(edit frame: Frame, app: App, center: Int) {
@@ -105,12 +111,13 @@ fn callout(app: App) -> Text? {
   "{scored.turn.title} +{scored.points()}{if scored.is_rebound() { ", rebound" } else { "" }}"
 }
 
-fn results(scores: Scorecard) -> List<Text> {
-  heading: List<Text> = ["Completed rides:{if scores.rides.is_empty() { " none" } else { "" }}"]
-  heading + ride_lines(scores) + ["", "Best two: {best_two(scores)}"]
+fn results_alone(player: Competitor) -> List<Text> {
+  card = player.card
+  heading: List<Text> = ["Completed rides:{if card.rides.is_empty() { " none" } else { "" }}"]
+  heading + ride_lines(card) + ["", "Best two: {best_two(card)}"] + last_ride_lines("Your", player)
 }
 
-fn contest_results(player: Competitor, contest: Contest) -> List<Text> {
+fn results_against(player: Competitor, contest: Contest) -> List<Text> {
   var lines: List<Text> = [verdict(player.card, contest.rival.card), ""]
   for (name, whose, surfer) in [
     ("You", "Your", player),
@@ -140,12 +147,11 @@ fn margin(winner: Scorecard, loser: Scorecard) -> Text {
   "by {winner.total()} to {loser.total()}"
 }
 
-fn ride_lines(scores: Scorecard) -> List<Text> {
-  scores.rides.chunks(rides_per_line)
-    .map(rides => rides.map(ride => "{ride}".pad_start(5)).join(" "))
+fn ride_lines(card: Scorecard) -> List<Text> {
+  card.rides.chunks(rides_per_line).map(rides => rides.map(ride => "{ride}".pad_start(5)).join(" "))
 }
 
-fn best_two(scores: Scorecard) -> Text { "{scores.best} + {scores.second_best} = {scores.total()}" }
+fn best_two(card: Scorecard) -> Text { "{card.best} + {card.second_best} = {card.total()}" }
 
 // Whether a panel has room for these lines, below its heading and a blank line.
 fn fits(lines: [Text], frame: Frame) -> Bool {

@@ -4,7 +4,7 @@ import ./contest {
   against_rival_after_wipeout, contest_of, heat_with_rival_about_to_rebound, with_both_scores,
 }
 import ./follower { pumping_arrow, reversing_arrow }
-import ./heat { Heat, current_ride, heat_about_to_cut_back, with_contest }
+import ./heat { Heat, current_ride, heat_about_to_cut_back, with_contest, with_player_scores }
 
 test "the latest turn is called out with its own points, for a little over a second" {
   var app = App.new(2)
@@ -82,11 +82,11 @@ test "in a zigzag after a wipeout, the callouts against a rival are just as they
 }
 
 test "the results list the rides in order, however many there are" {
-  var scores = Scorecard.new()
-  expect results(scores) == ["Completed rides: none", "", "Best two: 0 + 0 = 0"]
+  heat = Heat.new(2)
+  expect results_alone(heat.player) == ["Completed rides: none", "", "Best two: 0 + 0 = 0"]
 
-  for ride in [5, 1200, 0, 5, 60, 70, 80, 90, 300] { scores.add(ride) }
-  expect results(scores) == [
+  later = with_player_scores(heat, [5, 1200, 0, 5, 60, 70, 80, 90, 300])
+  expect results_alone(later.player) == [
     "Completed rides:",
     "    5  1200     0     5    60    70    80    90",
     "  300",
@@ -97,7 +97,7 @@ test "the results list the rides in order, however many there are" {
 
 test "the results against a rival give both cards, and say if it's a draw" {
   heat = with_both_scores(Heat.new(2, :pro), [400, 5, 600], [600, 400])
-  expect contest_results(heat.player, contest_of(heat)) == [
+  expect results_against(heat.player, contest_of(heat)) == [
     "It's a draw.",
     "",
     "You: 600 + 400 = 1000",
