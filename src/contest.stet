@@ -171,8 +171,7 @@ pub fn Contest.let_rival_act(edit self, player: Competitor, sea: Sea) {
   if @tactics.choose(@rival.surfer, sea) is some(action) { @apply(action, player, sea) }
 }
 
-// One of the rival's keys. It stands apart from choosing the key, so that tests can choose their
-// own.
+// Presses one of the rival's keys. It stands apart so that tests can choose the key themselves.
 fn Contest.apply(edit self, action: Action, player: Competitor, sea: Sea) {
   @rival.act(action, sea)
   @note_call(player, sea)
