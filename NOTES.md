@@ -13,8 +13,8 @@
 8. No cutback scores unless the board really went a meter back, and none scores twice.
 9. No wave is ridden by both me and the rival, and nobody catches one while the other's call on it
    stands.
-10. The rival plays fair: its total is the sum of its two highest completed rides, really ridden, and
-    it never changes the sea or my ride.
+10. The rival plays fair: its total is the sum of its two highest completed rides, really ridden,
+    and it never changes the sea or my ride.
 11. The same reef, rival and keys at the same ticks give the same heat.
 12. A reversal gives pace only by scoring as a rebound. Each rebound gives its 1 m/s once, and only
     to the ride that made it.
@@ -34,8 +34,7 @@ These are the ones that neither SPEC.md nor README.md gives.
 - A climb through white water can stop the board dead.
 - On a ride's last tick, a cutback whose meter is made still counts, and a rebound's pace comes in
   time to save a board that would have stalled.
-- A ride without turns is completed with 0.
-- After a ride you're towed back to where you began. That takes 5 seconds, or 9 after a wipeout.
+- A tow takes you back to where you began. After a wipeout, it takes 9 seconds instead of 5.
 - The tick that runs the clock out is the last that can catch a wave. Quitting abandons any ride
   that's under way.
 
@@ -54,17 +53,17 @@ These are the ones that neither SPEC.md nor README.md gives.
   sit. Any other advice to paddle out says "Barely deep enough for this wave. Paddle out ↑."
 - After the horn, there's no advice about catching waves.
 - A closeout is still warned of while the board comes round from a reversal.
-- The advice to bank a ride lasts from a wipeout until two rides have scored, and comes as soon as
-  the lip falls on a ride that has points. It's urgent, says "The lip is falling! Space keeps your
-  points." and puts nothing over the picture.
+- Against a rival, the advice to bank a ride stops once two rides have scored. Until then, after a
+  wipeout, it comes as soon as the lip falls on a ride that has points. It's urgent, says "The lip
+  is falling! Space keeps your points." and puts nothing over the picture.
 
 ### Screens
 - How my ride ended is below the picture for the whole tow, and over it for the first 2 seconds, or
   6 after a wipeout.
 - The clock is black on yellow from 0:30.
-- The results say how each surfer's last ride ended, unless they caught no wave. If the results don't
-  fit on the screen, they lose the blank line under the verdict, or when I'm alone, the one above the
-  total.
+- The results say how each surfer's last ride ended, unless they caught no wave. If the results
+  don't fit on the screen, they lose the blank line under the verdict, or when I'm alone, the one
+  above the total.
 - After the results, `r` surfs the same reef again. There and on the title, `n` goes to the next
   reef, which after 4294967295 is 0. Both keep the choice of rival. Nothing is saved.
 - The current heat's totals are printed on the way out, with the name of that heat's rival. On the
